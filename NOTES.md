@@ -1,0 +1,21 @@
+# Notes
+
+## Open questions
+- **Do final states mean anything?** SPEC.md speaks only of what a machine allows and refuses, so
+  machines have no accepting states or outputs. Two states that allow nothing, such as "approved"
+  and "rejected", behave alike. To tell them apart, give each an event of its own.
+- **Which sequences are "the shortest"?** There can be exponentially many of one length. We report
+  one for each place where the machines part ways, which is an old state, a new state and an event.
+- **Is a state's match "one" if the new machine refuses some ways of reaching it?** We say no: a
+  refusal is an outcome that disagrees, so such a state depends on history.
+- **Does "safely continue" promise the same future?** We say no. A case is placed where its past
+  puts it, and follows the new rules from there.
+
+## Rules that must always hold
+1. A migrated case lands exactly where replaying its history in the new machine would put it. If the
+   new machine refuses that history, the case isn't placed.
+2. A state maps without history only if every way of reaching it agrees.
+3. Renaming states alone is never reported as a change in behavior.
+4. Every difference that I'm shown is real: one machine allows it, and the other refuses it.
+5. No change in behavior is missed, and none is shorter than the first that I'm shown.
+6. A machine does just what its transitions say. One that's ambiguous is refused.
