@@ -1,0 +1,114 @@
+// A deterministic state machine. States and events are named by text, and an event that a state has
+// no transition for is refused there.
+
+pub data Transition { from: Text, event: Text, to: Text }
+
+pub fn Transition.new(take from: Text, take event: Text, take to: Text) -> Transition {
+  Transition { from, event, to }
+}
+
+// Two transitions leave the same state on the same event, and lead to different states.
+pub data Ambiguous { state: Text, event: Text }
+
+Ambiguous is Shown {
+  fn text(self) -> Text {
+    "the event \"{@event}\" leads from \"{@state}\" to more than one state"
+  }
+}
+
+// A state's position in its machine's lists. The start is at 0.
+pub type StateId = Size
+
+pub type Machine {
+  internal readonly names: List<Text>,
+  internal readonly ids: Map<Text, StateId>,
+  // For each state, the events that it allows and where they lead.
+  internal readonly moves: List<Map<Text, StateId>>,
+}
+  claim @names.size >= 1 and @moves.size == @names.size
+  claim every id, name in @names { @ids.get(name) == id }
+  claim every name, id in @ids { id < @names.size and @names[id] == name }
+  claim every exits in @moves {
+    every _, target in exits { target < @names.size }
+  }
+
+// A machine's states are its start and those that its transitions mention. Repeating a transition
+// is harmless.
+pub fn Machine.new(start: Str, transitions: [Transition]) -> Machine fails Ambiguous {
+  claim fails == any a in transitions {
+    any b in transitions { conflict(a, b) }
+  }
+
+  claim if succeeds { result.start() == start }
+  claim if succeeds {
+    every t in transitions { result.next(t.from, t.event) == t.to }
+  }
+
+  claim if succeeds {
+    every state: Text, event: Text {
+      if result.next(state, event) is not none {
+        any t in transitions { t.from == state and t.event == event }
+      }
+    }
+  }
+
+  var machine = Machine { names: [start], ids: Map.of_pairs([(start, 0)]), moves: [Map()] }
+  for at, transition in transitions {
+    invariant machine.start() == start
+    invariant every t in transitions[..at] { machine.next(t.from, t.event) == t.to }
+    invariant every state: Text, event: Text {
+      if machine.next(state, event) is some(to) {
+        any t in transitions[..at] { t.from == state and t.event == event and t.to == to }
+      }
+    }
+
+    machine.add(transition)
+  }
+
+  machine
+}
+
+fn Machine.add(edit self, transition: Transition) fails Ambiguous {
+  claim fails
+    == ((old self).next(transition.from, transition.event) is some(to) and to != transition.to)
+  claim @start() == (old self).start()
+  claim if succeeds { @next(transition.from, transition.event) == transition.to }
+  claim every state: Text, event: Text {
+    (state == transition.from and event == transition.event)
+      or @next(state, event) == (old self).next(state, event)
+  }
+
+  from = @add_state(transition.from)
+  to = @add_state(transition.to)
+  if @moves[from].get(transition.event) is some(earlier) and earlier != to {
+    fail Ambiguous { state: transition.from, event: transition.event }
+  }
+
+  @moves[from][transition.event] = to
+}
+
+fn Machine.add_state(edit self, name: Str) -> StateId {
+  claim @ids.get(name) == result and (old @names).is_prefix_of(@names)
+  claim every state: Text, event: Text { @next(state, event) == (old self).next(state, event) }
+
+  if @ids.get(name) is some(id) { return id }
+  id = @names.size
+  @names.push(name)
+  @ids[name] = id
+  @moves.push(Map())
+  id
+}
+
+pub fn Machine.start(self) -> Str { @names[0] }
+
+// Lists the states in the order in which they were first mentioned.
+pub fn Machine.states(self) -> [Text] { @names }
+
+// Returns the state that an event leads to, or none if it's refused or there's no such state.
+pub fn Machine.next(self, state: Str, event: Str) -> Str? {
+  @names[try @moves[try @ids.get(state)].get(event)]
+}
+
+spec fn conflict(a: Transition, b: Transition) -> Bool {
+  a.from == b.from and a.event == b.event and a.to != b.to
+}

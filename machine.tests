@@ -1,0 +1,20 @@
+test "a machine has the transitions that it was given, and no others" {
+  door = Machine("shut", [Transition("shut", "open", "ajar"), Transition("ajar", "close", "shut")])
+  expect door.start() == "shut" and door.states() == ["shut", "ajar"]
+  expect door.next("shut", "open") == "ajar" and door.next("ajar", "close") == "shut"
+  expect door.next("shut", "close") is none and door.next("locked", "open") is none
+}
+
+test "a machine needs no transitions" { expect Machine("only", []).states() == ["only"] }
+
+test "a transition may be repeated, but not contradicted" {
+  opens = Transition("shut", "open", "ajar")
+  expect Machine("shut", [opens, opens]).next("shut", "open") == "ajar"
+  expect Machine("shut", [opens, Transition("shut", "open", "wide")]) fails Ambiguous {
+    state: "shut",
+    event: "open",
+  }
+}
+
+expect "{Ambiguous { state: "shut", event: "open" }}"
+  == `the event "open" leads from "shut" to more than one state`
