@@ -16,6 +16,15 @@ Ambiguous is Shown {
   }
 }
 
+// A history's first refused event, which is at index `at`, and the state that refused it.
+pub data Refusal { at: Size, state: Text, event: Text }
+
+Refusal is Shown {
+  fn text(self) -> Text {
+    "\"{@event}\" (event {@at + 1}) isn't allowed in \"{@state}\""
+  }
+}
+
 // A state's position in its machine's lists. The start is at 0.
 pub type StateId = Size
 
@@ -107,6 +116,45 @@ pub fn Machine.states(self) -> [Text] { @names }
 // Returns the state that an event leads to, or none if it's refused or there's no such state.
 pub fn Machine.next(self, state: Str, event: Str) -> Str? {
   @names[try @moves[try @ids.get(state)].get(event)]
+}
+
+// Returns the state that a history leads to from the start.
+pub fn Machine.replay(self, history: [Text]) -> Str fails Refusal {
+  claim if succeeds { @state_after(history) == result } else { not @allows(history) }
+  claim if fails Refusal(refusal) { @first_refuses(history, refusal) }
+
+  var id: StateId = 0
+  for at, event in history {
+    invariant id < @names.size and @state_after(history[..at]) == @names[id]
+
+    proof refusal_is_final(self, history, at + 1)
+    id = @moves[id].get(event) else fail Refusal { at, state: @names[id], event }
+  }
+
+  @names[id]
+}
+
+// What replaying means. The package's claims are all written in terms of this.
+pub spec fn Machine.state_after(self, history: [Text]) -> Str? {
+  event = history.last() else return @start()
+  @next(try @state_after(history[..history.size - 1]), event)
+}
+
+pub spec fn Machine.allows(self, history: [Text]) -> Bool { @state_after(history) is not none }
+
+pub spec fn Machine.first_refuses(self, history: [Text], refusal: Refusal) -> Bool {
+  refusal.at < history.size
+    and history[refusal.at] == refusal.event
+    and @state_after(history[..refusal.at]) == refusal.state
+    and @next(refusal.state, refusal.event) is none
+}
+
+proof fn refusal_is_final(machine: Machine, history: [Text], size: Int) {
+  require 0 <= size <= history.size
+
+  claim if machine.allows(history) { machine.allows(history[..size]) }
+
+  if size < history.size { refusal_is_final(machine, history[..history.size - 1], size) }
 }
 
 spec fn conflict(a: Transition, b: Transition) -> Bool {

@@ -18,3 +18,13 @@ test "a transition may be repeated, but not contradicted" {
 
 expect "{Ambiguous { state: "shut", event: "open" }}"
   == `the event "open" leads from "shut" to more than one state`
+
+test "a replay ends in a state, or says which event was refused" {
+  door = Machine("shut", [Transition("shut", "open", "ajar"), Transition("ajar", "close", "shut")])
+  expect door.replay([]) == "shut" and door.replay(["open", "close", "open"]) == "ajar"
+  expect door.replay(["open", "open", "kick"]) fails Refusal { at: 1, state: "ajar", event: "open" }
+  expect door.replay(["kick"]) fails Refusal { at: 0, state: "shut", event: "kick" }
+}
+
+expect "{Refusal { at: 1, state: "ajar", event: "open" }}"
+  == `"open" (event 2) isn't allowed in "ajar"`

@@ -8,3 +8,4 @@ import ./machine
 pub type Machine = machine.Machine
 pub type Transition = machine.Transition
 pub type Ambiguous = machine.Ambiguous
+pub type Refusal = machine.Refusal
