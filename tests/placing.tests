@@ -1,0 +1,34 @@
+import migrate { BadCase, Refusal }
+import ./samples { approvals, events }
+
+test "cases in one old state are placed by their own histories" {
+  migration = approvals()
+  expect migration.place([]) == :placed("open")
+  expect migration.place(["small"]) == :placed("manager")
+  expect migration.place(["large"], "review") == :placed("director")
+}
+
+test "a case whose history the new machine refuses isn't placed" {
+  expect approvals().place(events("small reject appeal approve"))
+    == :refused(Refusal { at: 2, state: "closed", event: "appeal" })
+}
+
+test "a history that the old machine refuses is an error, even if the new one allows it" {
+  expect approvals().place(["discard"]) fails :impossible_history(Refusal {
+    at: 0,
+    state: "draft",
+    event: "discard",
+  })
+}
+
+test "a history that has lost its last event doesn't send a paid case back for approval" {
+  expect approvals().place(["small"], old_state: "paid") fails :history_ends_elsewhere("review")
+}
+
+test "a bad case says what's wrong with it" {
+  expect "{BadCase.history_ends_elsewhere("review")}"
+    == `this history leads to "review", not to the case's state`
+
+  expect "{BadCase.impossible_history(Refusal { at: 0, state: "draft", event: "pay" })}"
+    == `the old machine refuses this history: "pay" (event 1) isn't allowed in "draft"`
+}

@@ -1,0 +1,29 @@
+// Machines that several test files use.
+import migrate { Machine, Migration, Transition }
+
+// Builds a machine from transitions such as "a go b, b stop a". It starts in the first state named.
+pub fn machine_of(text: Str) -> Machine {
+  transitions = text.split(',').map(part => {
+    words = part.words().list()
+    Transition(words[0], words[1], words[2])
+  })
+
+  Machine(transitions[0].from, transitions)
+}
+
+pub fn events(text: Str) -> List<Text> { text.words().map(word => Text(word)) }
+
+// The new version renames the states, sends a large claim to a director, lets a draft be discarded,
+// and no longer lets a rejection be appealed.
+pub fn approvals() -> Migration {
+  Migration(
+    machine_of(
+      "draft small review, draft large review, review approve paid, review reject rejected, "
+        + "rejected appeal appealed, appealed approve paid, archived restore draft"
+    ),
+    machine_of(
+      "open small manager, open large director, open discard closed, manager approve done, "
+        + "manager reject closed, director approve done, director reject closed"
+    ),
+  )
+}
