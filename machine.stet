@@ -118,6 +118,13 @@ pub fn Machine.next(self, state: Str, event: Str) -> Str? {
   @names[try @moves[try @ids.get(state)].get(event)]
 }
 
+// `next` by ids. None stands for having refused an event, which nothing recovers from.
+internal fn Machine.step(self, id: StateId?, event: Str) -> StateId? {
+  try @moves[try id].get(event)
+}
+
+internal fn Machine.name_of(self, id: StateId?) -> Str? { @names[try id] }
+
 // Returns the state that a history leads to from the start.
 pub fn Machine.replay(self, history: [Text]) -> Str fails Refusal {
   claim if succeeds { @state_after(history) == result } else { not @allows(history) }
@@ -138,6 +145,14 @@ pub fn Machine.replay(self, history: [Text]) -> Str fails Refusal {
 pub spec fn Machine.state_after(self, history: [Text]) -> Str? {
   event = history.last() else return @start()
   @next(try @state_after(history[..history.size - 1]), event)
+}
+
+internal spec fn Machine.id_after(self, history: [Text]) -> StateId? {
+  claim if result is some(id) { id < @names.size }
+  claim @name_of(result) == @state_after(history)
+
+  event = history.last() else return 0
+  @step(@id_after(history[..history.size - 1]), event)
 }
 
 pub spec fn Machine.allows(self, history: [Text]) -> Bool { @state_after(history) is not none }

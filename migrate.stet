@@ -3,20 +3,51 @@
 
 pub module
 
-import ./machine
+import ./exploration { Exploration, history_is_visited, path_leads_there }
+import ./machine { StateId }
 
 pub type Machine = machine.Machine
 pub type Transition = machine.Transition
 pub type Ambiguous = machine.Ambiguous
 pub type Refusal = machine.Refusal
 
-pub type Migration { pub readonly old_machine: Machine, pub readonly new_machine: Machine }
+pub type Migration {
+  pub readonly old_machine: Machine,
+  pub readonly new_machine: Machine,
+  exploration: Exploration,
+}
+  claim @exploration.covers(@old_machine, @new_machine)
 
+// Explores the two machines together, once. Every question after that is answered from the result.
 pub fn Migration.new(take old_machine: Machine, take new_machine: Machine) -> Migration {
   claim identical(result.old_machine, old old_machine)
   claim identical(result.new_machine, old new_machine)
 
-  Migration { old_machine, new_machine }
+  exploration = Exploration(old_machine, new_machine)
+  Migration { old_machine, new_machine, exploration }
+}
+
+// Returns a shortest history that leads to these two states, or none if no history does. With none
+// as the new state, it returns one that the new machine refuses.
+pub fn Migration.example_history(self, old_state: Str, new_state: Str?) -> List<Text>? {
+  claim if result is some(history) { @leads_to(history, old_state, new_state) }
+  claim every history: List<Text> {
+    if @leads_to(history, old_state, new_state) {
+      result is some(found) and found.size <= history.size
+    }
+  } by {
+    history_is_visited(@exploration, @old_machine, @new_machine, history)
+  }
+
+  old_id = try @old_machine.ids.get(old_state)
+  new_id: StateId? = if new_state is some(name) { try @new_machine.ids.get(name) } else { none }
+  index = try @exploration.landings[old_id].get(new_id)
+  proof path_leads_there(@exploration, @old_machine, @new_machine, index)
+  @exploration.history(index)
+}
+
+pub spec fn Migration.leads_to(self, history: [Text], old_state: Str, new_state: Str?) -> Bool {
+  @old_machine.state_after(history) == old_state and @new_machine.state_after(history) == new_state
 }
 
 // A case either continues in a state of the new machine, or has a history that it refuses.

@@ -1,0 +1,204 @@
+// Runs two machines side by side, breadth first, over every history that the old one allows.
+//
+// It carries on after the new machine has refused an event, since the old states beyond that point
+// can still hold cases, and other histories may reach them without being refused.
+
+import ./machine { Machine, StateId }
+
+// A pair of states that some history leads to, and the last step of a shortest such history.
+pub data Visit {
+  old_id: StateId,
+  new_id: StateId?,  // This is none if the new machine refuses the history.
+  depth: Size,
+  parent: Size,  // The first visit has no last step, so its parent and event mean nothing.
+  event: Text,
+}
+
+pub type Exploration {
+  // One for each pair, nearest first.
+  pub readonly visits: List<Visit>,
+  // For each old state, the new states that it's paired with, and each pair's index in `visits`.
+  pub readonly landings: List<Map<StateId?, Size>>,
+}
+
+pub fn Exploration.new(old_machine: Machine, new_machine: Machine) -> Exploration {
+  claim result.covers(old_machine, new_machine)
+
+  var found = Exploration { visits: [], landings: List.filled(old_machine.names.size, Map()) }
+  found.record(Visit { old_id: 0, new_id: 0, depth: 0, parent: 0, event: "" })
+
+  // The visits from `at` on are the search's queue.
+  var at: Size = 0
+  while at < found.visits.size {
+    invariant at <= found.visits.size
+    invariant found.is_sound(old_machine, new_machine)
+      and found.is_indexed()
+      and found.is_nearest_first()
+    invariant every i in 0..at { found.is_expanded(old_machine, new_machine, i) }
+    invariant if at < found.visits.size {
+      every visit in found.visits { visit.depth <= found.visits[at].depth + 1 }
+    }
+
+    found.expand(old_machine, new_machine, at)
+    at += 1
+  }
+
+  found
+}
+
+// Records the pairs that are one event beyond a visit, unless they've been seen already.
+fn Exploration.expand(edit self, old_machine: Machine, new_machine: Machine, parent: Size) {
+  proved require parent < @visits.size
+  proved require @is_sound(old_machine, new_machine) and @is_indexed() and @is_nearest_first()
+  proved require every visit in @visits { visit.depth <= @visits[parent].depth + 1 }
+
+  claim @is_sound(old_machine, new_machine) and @is_indexed() and @is_nearest_first()
+  claim (old @visits).is_prefix_of(@visits)
+  claim every visit in @visits { visit.depth <= @visits[parent].depth + 1 }
+  claim @is_expanded(old_machine, new_machine, parent)
+
+  from_old = @visits[parent].old_id
+  from_new = @visits[parent].new_id
+  depth = @visits[parent].depth + 1
+  for event, old_id in old_machine.moves[from_old] {
+    invariant @is_sound(old_machine, new_machine) and @is_indexed() and @is_nearest_first()
+    invariant (old @visits).is_prefix_of(@visits)
+    invariant every visit in @visits { visit.depth <= depth }
+
+    new_id = new_machine.step(from_new, event)
+    if not @landings[old_id].has(new_id) { @record(Visit { old_id, new_id, depth, parent, event }) }
+  }
+}
+
+fn Exploration.record(edit self, take visit: Visit) {
+  @landings[visit.old_id][visit.new_id] = @visits.size
+  @visits.push(visit)
+}
+
+// Returns a shortest history that leads to a visit's pair of states.
+pub fn Exploration.history(self, index: Size) -> List<Text> {
+  proved require index < @visits.size and @is_tree()
+
+  claim result == @path(index)
+
+  var events = List<Text>(), at = index
+  while at > 0 {
+    invariant at < @visits.size and @path(index) == @path(at) + events.reversed()
+
+    events.push(@visits[at].event)
+    at = @visits[at].parent
+  }
+
+  events.reverse()
+  events
+}
+
+// The search is finished, and is right about these two machines.
+pub spec fn Exploration.covers(self, old_machine: Machine, new_machine: Machine) -> Bool {
+  @is_sound(old_machine, new_machine)
+    and @is_indexed()
+    and @is_nearest_first()
+    and every i in 0..@visits.size { @is_expanded(old_machine, new_machine, i) }
+}
+
+// Each visit is one event beyond an earlier one.
+pub spec fn Exploration.is_tree(self) -> Bool {
+  @visits.size > 0 and @visits[0].depth == 0 and every i in 1..@visits.size {
+    @visits[i].parent < i and @visits[i].depth == @visits[@visits[i].parent].depth + 1
+  }
+}
+
+// The tree starts where the machines do, and both machines agree with each of its steps.
+spec fn Exploration.is_sound(self, old_machine: Machine, new_machine: Machine) -> Bool {
+  @is_tree()
+    and @landings.size == old_machine.names.size
+    and @visits[0].old_id == 0
+    and @visits[0].new_id == 0
+    and (every visit in @visits {
+      visit.old_id < old_machine.names.size and (visit.new_id else 0) < new_machine.names.size
+    })
+    and every i in 1..@visits.size {
+      old_machine.step(@visits[@visits[i].parent].old_id, @visits[i].event) == @visits[i].old_id
+        and new_machine.step(@visits[@visits[i].parent].new_id, @visits[i].event)
+          == @visits[i].new_id
+    }
+}
+
+// `landings` lists every visit, and nothing else.
+spec fn Exploration.is_indexed(self) -> Bool {
+  (every i, visit in @visits {
+    visit.old_id < @landings.size and @landings[visit.old_id].get(visit.new_id) == i
+  })
+    and every old_id, paired in @landings {
+      every new_id, i in paired {
+        i < @visits.size and @visits[i].old_id == old_id and @visits[i].new_id == new_id
+      }
+    }
+}
+
+spec fn Exploration.is_nearest_first(self) -> Bool {
+  every j in 0..@visits.size {
+    every i in 0..j { @visits[i].depth <= @visits[j].depth }
+  }
+}
+
+// Every pair that's one event beyond this visit has been found, at most one level deeper.
+spec fn Exploration.is_expanded(
+  self,
+  old_machine: Machine,
+  new_machine: Machine,
+  index: Int,
+) -> Bool {
+  require 0 <= index < @visits.size and @is_sound(old_machine, new_machine) and @is_indexed()
+
+  every event, target in old_machine.moves[@visits[index].old_id] {
+    @landings[target].get(new_machine.step(@visits[index].new_id, event)) is some(next)
+      and @visits[next].depth <= @visits[index].depth + 1
+  }
+}
+
+// The events on the way from the first visit to this one.
+pub spec fn Exploration.path(self, index: Int) -> [Text] {
+  decreases max(index, 0)
+
+  if not 0 < index < @visits.size or @visits[index].parent >= index { return [] }
+  @path(@visits[index].parent) + [@visits[index].event]
+}
+
+// Every visit is real: its path leads to its states.
+pub proof fn path_leads_there(
+  found: Exploration,
+  old_machine: Machine,
+  new_machine: Machine,
+  index: Int,
+) {
+  require found.covers(old_machine, new_machine), 0 <= index < found.visits.size
+  decreases index
+
+  claim old_machine.id_after(found.path(index)) == found.visits[index].old_id
+  claim new_machine.id_after(found.path(index)) == found.visits[index].new_id
+  claim found.path(index).size == found.visits[index].depth
+
+  if index > 0 {
+    path_leads_there(found, old_machine, new_machine, found.visits[index].parent)
+  }
+}
+
+// No history is missed: each has a visit for its states, whose path is no longer than it is.
+pub proof fn history_is_visited(
+  found: Exploration,
+  old_machine: Machine,
+  new_machine: Machine,
+  history: [Text],
+) {
+  require found.covers(old_machine, new_machine)
+
+  claim if old_machine.id_after(history) is some(old_id) {
+    found.landings[old_id].get(new_machine.id_after(history)) is some(index)
+      and found.visits[index].depth <= history.size
+  }
+
+  if history.size > 0 {
+    history_is_visited(found, old_machine, new_machine, history[..history.size - 1])
+  }
+}
