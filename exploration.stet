@@ -177,7 +177,7 @@ pub proof fn path_leads_there(
 
   claim old_machine.id_after(found.path(index)) == found.visits[index].old_id
   claim new_machine.id_after(found.path(index)) == found.visits[index].new_id
-  claim found.path(index).size == found.visits[index].depth
+  claim found.path(index).size == found.visits[index].depth <= index
 
   if index > 0 {
     path_leads_there(found, old_machine, new_machine, found.visits[index].parent)

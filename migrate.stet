@@ -27,6 +27,80 @@ pub fn Migration.new(take old_machine: Machine, take new_machine: Machine) -> Mi
   Migration { old_machine, new_machine, exploration }
 }
 
+// Where the cases in an old state belong.
+pub type Mapping =
+  | one(Text)  // Every history that reaches it leads to this new state.
+  // It has two or more outcomes, nearest first. Each is a new state, or none for being refused.
+  | depends_on_history(List<Text?>)
+  | no_match     // The new machine refuses every history that reaches it.
+  | unreachable  // No history reaches it, so no case should be there.
+
+pub data UnknownState { name: Text }
+
+UnknownState is Shown {
+  fn text(self) -> Text { "the old machine has no state \"{@name}\"" }
+}
+
+pub fn Migration.mapping(self, old_state: Str) -> Mapping fails UnknownState {
+  claim succeeds == @old_machine.states().has(old_state)
+
+  // However a case got here, the answer covers it. For :one, that means every history agrees.
+  claim if succeeds {
+    every history: List<Text> {
+      if @old_machine.state_after(history) == old_state {
+        result.includes(@new_machine.state_after(history))
+      }
+    }
+  }
+
+  // It lists nothing that can't happen, and only asks for a history when that matters.
+  claim if succeeds {
+    every outcome: Text? {
+      if result.includes(outcome) { @can_lead_to(old_state, outcome) }
+    }
+  }
+
+  claim if succeeds and result is :depends_on_history(outcomes) {
+    outcomes.size >= 2 and are_distinct(outcomes)
+  }
+
+  old_id = @old_machine.ids.get(old_state) else fail UnknownState { name: old_state }
+  outcomes = @outcomes(old_id)
+  match outcomes {
+    [] => :unreachable
+    [none] => :no_match
+    [some(state)] => :one(state)
+    else => :depends_on_history(outcomes)
+  }
+}
+
+fn Migration.outcomes(self, old_id: StateId) -> List<Text?> {
+  proved require old_id < @old_machine.names.size
+  spec old_state = @old_machine.names[old_id]
+
+  claim are_distinct(result)
+  claim every outcome in result { @can_lead_to(old_state, outcome) }
+  claim every history: List<Text> {
+    if @old_machine.state_after(history) == old_state {
+      result.has(@new_machine.state_after(history))
+    }
+  } by {
+    history_is_visited(@exploration, @old_machine, @new_machine, history)
+  }
+
+  var outcomes = List<Text?>()
+  for new_id, index in @exploration.landings[old_id] {
+    invariant every outcome in outcomes { @can_lead_to(old_state, outcome) }
+
+    proof path_leads_there(@exploration, @old_machine, @new_machine, index)
+    prove @leads_to(@exploration.path(index), old_state, @new_machine.name_of(new_id))
+    prove @can_lead_to(old_state, @new_machine.name_of(new_id))
+    outcomes.push(@new_machine.name_of(new_id))
+  }
+
+  outcomes
+}
+
 // Returns a shortest history that leads to these two states, or none if no history does. With none
 // as the new state, it returns one that the new machine refuses.
 pub fn Migration.example_history(self, old_state: Str, new_state: Str?) -> List<Text>? {
@@ -48,6 +122,25 @@ pub fn Migration.example_history(self, old_state: Str, new_state: Str?) -> List<
 
 pub spec fn Migration.leads_to(self, history: [Text], old_state: Str, new_state: Str?) -> Bool {
   @old_machine.state_after(history) == old_state and @new_machine.state_after(history) == new_state
+}
+
+spec fn Migration.can_lead_to(self, old_state: Str, new_state: Str?) -> Bool {
+  any history: List<Text> { @leads_to(history, old_state, new_state) }
+}
+
+pub spec fn Mapping.includes(self, outcome: Str?) -> Bool {
+  match self {
+    :one(state) => outcome == state
+    :depends_on_history(outcomes) => outcomes.has(outcome)
+    :no_match => outcome is none
+    :unreachable => false
+  }
+}
+
+spec fn are_distinct(outcomes: [Text?]) -> Bool {
+  every j in 0..outcomes.size {
+    every i in 0..j { outcomes[i] != outcomes[j] }
+  }
 }
 
 // A case either continues in a state of the new machine, or has a history that it refuses.
