@@ -6,6 +6,8 @@ pub module
 import ./exploration { Exploration, history_is_visited, path_leads_there }
 import ./machine { StateId }
 
+part differences
+
 pub type Machine = machine.Machine
 pub type Transition = machine.Transition
 pub type Ambiguous = machine.Ambiguous
