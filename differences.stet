@@ -28,6 +28,17 @@ pub fn Migration.differences(self, allowed_by: Version, limit: Size? = none) -> 
     }
   }
 
+  // No sequence at all tells the machines apart sooner than the first.
+  claim every events: List<Text> {
+    if @only_allows(allowed_by, events) and limit != 0 {
+      result.size > 0 and result[0].events.size <= events.size
+    }
+  } by {
+    if @only_allows(allowed_by, events) {
+      prove @is_real(allowed_by, difference_within(self, allowed_by, events))
+    }
+  }
+
   partings = @partings(allowed_by)
   kept = partings.first_items(limit else partings.size)
   var found = List<Difference>()
@@ -52,6 +63,15 @@ pub fn Migration.differences(self, allowed_by: Version, limit: Size? = none) -> 
   }
 
   found
+}
+
+// Whether the two machines allow exactly the same sequences of events.
+pub fn Migration.has_same_behavior(self) -> Bool {
+  claim result
+    == every events: List<Text> { @old_machine.allows(events) == @new_machine.allows(events) }
+
+  @differences(:old_machine, limit: 1).is_empty()
+    and @differences(:new_machine, limit: 1).is_empty()
 }
 
 // An event that only one machine allows, at the visit with this index.
@@ -176,4 +196,24 @@ spec fn parting_of(migration: Migration, allowed_by: Version, difference: Differ
     migration.old_machine.ids[difference.old_state]
   ][migration.new_machine.id_after(history)]
   Parting { index, event: difference.events[history.size] }
+}
+
+// Cuts a sequence that only one machine allows just after the event that the other refuses.
+spec fn difference_within(
+  migration: Migration,
+  allowed_by: Version,
+  events: List<Text>,
+) -> Difference {
+  require migration.only_allows(allowed_by, events)
+  decreases events.size
+
+  claim migration.is_real(allowed_by, result) and result.events.size <= events.size
+
+  history = events[..events.size - 1]
+  if migration.old_machine.state_after(history) is some(old_state)
+      and migration.new_machine.state_after(history) is some(new_state) {
+    return Difference { events, old_state, new_state }
+  }
+
+  difference_within(migration, allowed_by, history)
 }

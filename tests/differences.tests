@@ -37,3 +37,23 @@ test "a difference may take several rounds of a loop to show" {
   migration = Migration(machine_of("a retry a"), machine_of("x retry y, y retry z"))
   expect migration.differences(:old_machine)[0].events == events("retry retry retry")
 }
+
+test "renaming states isn't a change, even if they swap names" {
+  migration =
+    Migration(machine_of("a go b, b back a, b end c"), machine_of("b go a, a end z, a back b"))
+  expect migration.has_same_behavior()
+  expect migration.differences(each(:old_machine, :new_machine)) == []
+  expect migration.mapping("a") == :one("b") and migration.mapping("b") == :one("a")
+}
+
+test "unrolling a loop, or changing what can't be reached, isn't a change" {
+  expect Migration(machine_of("a tick a, lost go a"), machine_of("x tick y, y tick x"))
+    .has_same_behavior()
+}
+
+test "adding or removing an event is a change, though the names stay" {
+  less = machine_of("a go b")
+  more = machine_of("a go b, b go c")
+  expect not Migration(less, more).has_same_behavior()
+  expect not Migration(more, less).has_same_behavior()
+}

@@ -1,0 +1,86 @@
+// This file is only here for its proofs. The package's users can't import it.
+import ./migrate { Machine, Migration, Transition }
+
+// Renaming states alone is never reported as a change in behavior, and every state that can hold a
+// case maps to its new name. The renamed transitions may be in any order.
+pub fn compare_with_renamed(
+  start: Text,
+  transitions: [Transition],
+  renamed: [Transition],
+  names: Map<Text, Text>,
+) -> Migration {
+  proved require is_renaming(names, start, transitions, renamed)
+
+  claim if succeeds { result.has_same_behavior() }
+  claim if succeeds {
+    result.differences(:old_machine).is_empty() and result.differences(:new_machine).is_empty()
+  }
+
+  claim if succeeds {
+    every state, new_name in names {
+      if result.mapping(state) returns found { found is :unreachable or found == :one(new_name) }
+    }
+  }
+
+  old_machine = Machine(start, transitions)
+  new_machine = Machine(names[start], renamed)
+  prove moves_alike(old_machine, new_machine, names)
+  prove every history: List<Text> { stays_alike(old_machine, new_machine, names, history) } by {
+    replays_alike(old_machine, new_machine, names, history)
+  }
+
+  Migration(old_machine, new_machine)
+}
+
+// `names` gives each state a new name of its own, and `renamed` is the transitions under those
+// names.
+spec fn is_renaming(
+  names: Map<Text, Text>,
+  start: Text,
+  transitions: [Transition],
+  renamed: [Transition],
+) -> Bool {
+  names.has(start)
+    and (every a, a_name in names {
+      every b, b_name in names { a == b or a_name != b_name }
+    })
+    and (every t in transitions {
+      any r in renamed { is_renamed(names, t, r) }
+    })
+    and every r in renamed {
+      any t in transitions { is_renamed(names, t, r) }
+    }
+}
+
+spec fn is_renamed(names: Map<Text, Text>, t: Transition, r: Transition) -> Bool {
+  names.get(t.from) == r.from and t.event == r.event and names.get(t.to) == r.to
+}
+
+// The states have the same name once it's been changed, or both stand for a refusal.
+spec fn correspond(names: Map<Text, Text>, old_state: Str?, new_state: Str?) -> Bool {
+  if old_state is some(state) {
+    names.has(state) and new_state == names[state]
+  } else {
+    new_state is none
+  }
+}
+
+spec fn moves_alike(a: Machine, b: Machine, names: Map<Text, Text>) -> Bool {
+  correspond(names, a.start(), b.start()) and every state, new_name in names {
+    every event: Text {
+      correspond(names, a.next(state, event), b.next(new_name, event))
+    }
+  }
+}
+
+spec fn stays_alike(a: Machine, b: Machine, names: Map<Text, Text>, history: [Text]) -> Bool {
+  correspond(names, a.state_after(history), b.state_after(history))
+}
+
+proof fn replays_alike(a: Machine, b: Machine, names: Map<Text, Text>, history: [Text]) {
+  require moves_alike(a, b, names)
+
+  claim stays_alike(a, b, names, history)
+
+  if history.size > 0 { replays_alike(a, b, names, history[..history.size - 1]) }
+}
