@@ -30,6 +30,7 @@ pub fn Exploration.new(old_machine: Machine, new_machine: Machine) -> Exploratio
   // The visits from `at` on are the search's queue.
   var at: Size = 0
   while at < found.visits.size {
+    decreases pair_count(old_machine, new_machine) - at
     invariant at <= found.visits.size
     invariant found.is_sound(old_machine, new_machine)
       and found.is_indexed()
@@ -39,6 +40,7 @@ pub fn Exploration.new(old_machine: Machine, new_machine: Machine) -> Exploratio
       every visit in found.visits { visit.depth <= found.visits[at].depth + 1 }
     }
 
+    proof no_pair_is_visited_twice(found, old_machine, new_machine)
     found.expand(old_machine, new_machine, at)
     at += 1
   }
@@ -59,6 +61,7 @@ fn Exploration.expand(edit self, old_machine: Machine, new_machine: Machine, par
 
   from_old = @visits[parent].old_id
   from_new = @visits[parent].new_id
+  proof depth_is_at_most_index(self, parent)
   depth = @visits[parent].depth + 1
   for event, old_id in old_machine.moves[from_old] {
     invariant @is_sound(old_machine, new_machine) and @is_indexed() and @is_nearest_first()
@@ -71,6 +74,8 @@ fn Exploration.expand(edit self, old_machine: Machine, new_machine: Machine, par
 }
 
 fn Exploration.record(edit self, take visit: Visit) {
+  require visit.old_id < @landings.size
+
   @landings[visit.old_id][visit.new_id] = @visits.size
   @visits.push(visit)
 }
@@ -201,4 +206,32 @@ pub proof fn history_is_visited(
   if history.size > 0 {
     history_is_visited(found, old_machine, new_machine, history[..history.size - 1])
   }
+}
+
+proof fn depth_is_at_most_index(found: Exploration, index: Int) {
+  require found.is_tree(), 0 <= index < found.visits.size
+  decreases index
+
+  claim found.visits[index].depth <= index
+
+  if index > 0 { depth_is_at_most_index(found, found.visits[index].parent) }
+}
+
+// Each old state can be paired with each new one, or with a refusal.
+spec fn pair_count(old_machine: Machine, new_machine: Machine) -> Int {
+  old_machine.names.size * (new_machine.names.size + 1)
+}
+
+proof fn no_pair_is_visited_twice(found: Exploration, old_machine: Machine, new_machine: Machine) {
+  require found.is_sound(old_machine, new_machine), found.is_indexed()
+
+  claim found.visits.size <= pair_count(old_machine, new_machine)
+
+  new_count = new_machine.names.size
+  pigeonhole_in_range(
+    found.visits,
+    visit => visit.old_id * (new_count + 1) + (visit.new_id else new_count),
+    0,
+    pair_count(old_machine, new_machine),
+  )
 }

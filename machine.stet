@@ -120,10 +120,16 @@ pub fn Machine.next(self, state: Str, event: Str) -> Str? {
 
 // `next` by ids. None stands for having refused an event, which nothing recovers from.
 internal fn Machine.step(self, id: StateId?, event: Str) -> StateId? {
+  require (id else 0) < @names.size
+
   try @moves[try id].get(event)
 }
 
-internal fn Machine.name_of(self, id: StateId?) -> Str? { @names[try id] }
+internal fn Machine.name_of(self, id: StateId?) -> Str? {
+  require (id else 0) < @names.size
+
+  @names[try id]
+}
 
 // Returns the state that a history leads to from the start.
 pub fn Machine.replay(self, history: [Text]) -> Str fails Refusal {

@@ -3,6 +3,9 @@
 
 pub module
 
+must only panic explicitly
+must terminate
+
 import ./exploration { Exploration, history_is_visited, path_leads_there }
 import ./machine { StateId }
 
