@@ -1,0 +1,33 @@
+// Sizes that generated tests don't reach.
+import migrate { Machine, Migration, Transition }
+
+fn chain(length: Size) -> List<Transition> {
+  List.filled_by(length, i => Transition("s{i}", "tick", "s{i + 1}"))
+}
+
+fn ring(length: Size) -> Machine {
+  Machine("s0", chain(length - 1) + [Transition("s{length - 1}", "tick", "s0")])
+}
+
+fn ticks(count: Size) -> List<Text> { List.filled(count, Text("tick")) }
+
+test "a change at the end of a long process is found" {
+  migration = Migration(Machine("s0", chain(20_000)), Machine("s0", chain(19_999)))
+  expect migration.differences(:old_machine).map(difference => difference.events) == [ticks(20_000)]
+  expect migration.mapping("s19999") == :one("s19999") and migration.mapping("s20000") == :no_match
+}
+
+test "loops of coprime lengths pair every old state with every new one" {
+  migration = Migration(ring(100), ring(101))
+  expect migration.has_same_behavior()
+  expect migration.mapping("s7") is :depends_on_history(outcomes) and outcomes.size == 101
+  expect migration.example_history("s99", "s100") == ticks(100 * 101 - 1)
+}
+
+test "thousands of cases are placed" {
+  migration = Migration(ring(10), ring(7))
+  for i in 0..5_000 {
+    age = i % 200
+    expect migration.place(ticks(age), "s{age % 10}") == :placed("s{age % 7}")
+  }
+}
