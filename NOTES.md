@@ -19,3 +19,9 @@
 4. Every difference that I'm shown is real: one machine allows it, and the other refuses it.
 5. No change in behavior is missed, and none is shorter than the first that I'm shown.
 6. A machine does just what its transitions say. One that's ambiguous is refused.
+
+## Other rules
+- Among equally short sequences, the order in which the transitions were listed decides, so the
+  names of states never do. A state's outcomes are in the order of their shortest histories.
+- A machine's states are its start and those that its transitions mention.
+- A history that the old machine refuses is never placed, even if the new one would allow it.
