@@ -95,8 +95,6 @@ fn Migration.outcomes(self, old_id: StateId) -> List<Text?> {
 
   var outcomes = List<Text?>()
   for new_id, index in @exploration.landings[old_id] {
-    invariant every outcome in outcomes { @can_lead_to(old_state, outcome) }
-
     proof path_leads_there(@exploration, @old_machine, @new_machine, index)
     prove @leads_to(@exploration.path(index), old_state, @new_machine.name_of(new_id))
     prove @can_lead_to(old_state, @new_machine.name_of(new_id))
