@@ -87,7 +87,7 @@ These hold for all machines, and histories of any length.
   ways is listed, by a shortest way there.
 - `has_same_behavior` is true exactly when the machines allow the same sequences.
 - `example_history` finds a history whenever there is one, and none is shorter.
-- Every call ends, and no index is out of range.
+- Every call ends, and none panics, given enough memory.
 
 ## What's only tested
 That no difference is listed twice, the order of ties and of outcomes, and what failures hold and

@@ -3,7 +3,7 @@
 
 pub module
 
-must only panic explicitly
+must not panic
 must terminate
 
 import ./exploration { Exploration, history_is_visited, path_leads_there }
