@@ -46,6 +46,7 @@ UnknownState is Shown {
   fn text(self) -> Text { "the old machine has no state \"{@name}\"" }
 }
 
+// Says where an old state's cases belong, judging by every history that can reach it.
 pub fn Migration.mapping(self, old_state: Str) -> Mapping fails UnknownState {
   claim succeeds == @old_machine.states().has(old_state)
 
@@ -164,7 +165,7 @@ BadCase is Shown {
 }
 
 // Places a case by its whole history. If you know which old state the case is in, pass that too, so
-// that a history with events missing fails instead of putting the case in the wrong place.
+// that a history which ends somewhere else fails instead of putting the case in the wrong place.
 pub fn Migration.place(self, history: [Text], old_state: Str? = none) -> Placement fails BadCase {
   spec reached = @old_machine.state_after(history)
 
