@@ -49,6 +49,7 @@ UnknownState is Shown {
 // Says where an old state's cases belong, judging by every history that can reach it.
 pub fn Migration.mapping(self, old_state: Str) -> Mapping fails UnknownState {
   claim succeeds == @old_machine.states().has(old_state)
+  claim if fails UnknownState(unknown) { unknown.name == old_state }
 
   // However a case got here, the answer covers it. For :one, that means every history agrees.
   claim if succeeds {
@@ -175,6 +176,14 @@ pub fn Migration.place(self, history: [Text], old_state: Str? = none) -> Placeme
       :placed(state) => @new_machine.state_after(history) == state
       :refused(refusal) =>
         not @new_machine.allows(history) and @new_machine.first_refuses(history, refusal)
+    }
+  }
+
+  // A bad record is blamed for what's really wrong with it.
+  claim if fails BadCase(problem) {
+    match problem {
+      :impossible_history(refusal) => @old_machine.first_refuses(history, refusal)
+      :history_ends_elsewhere(state) => reached == state
     }
   }
 

@@ -21,6 +21,25 @@ test "a history that the old machine refuses is an error, even if the new one al
   })
 }
 
+test "an impossible history is blamed on the first event that the old machine refuses" {
+  // The new machine gives up sooner, at the appeal. The recorded state makes no difference.
+  recorded: Str? = each(none, "appealed", "paid")
+  expect approvals()
+    .place(events("small reject appeal reject small"), recorded) fails :impossible_history(Refusal {
+      at: 3,
+      state: "appealed",
+      event: "reject",
+    })
+}
+
+test "a recorded state is checked even if the history is empty, or the new machine refuses it" {
+  recorded = each("paid", "open", "")
+  expect approvals().place([], recorded) fails :history_ends_elsewhere("draft")
+  expect approvals().place(events("small reject appeal"), recorded) fails :history_ends_elsewhere(
+    "appealed"
+  )
+}
+
 test "a history that has lost its last event doesn't send a paid case back for approval" {
   expect approvals().place(["small"], old_state: "paid") fails :history_ends_elsewhere("review")
 }
