@@ -44,8 +44,16 @@ pub type Machine {
 // A machine's states are its start and those that its transitions mention. Repeating a transition
 // is harmless.
 pub fn Machine.new(start: Str, transitions: [Transition]) -> Machine fails Ambiguous {
-  claim fails == any a in transitions {
-    any b in transitions { conflict(a, b) }
+  claim fails == has_conflict(transitions)
+
+  // It blames the first transition that contradicts an earlier one.
+  claim if fails Ambiguous(blamed) {
+    any at, t in transitions {
+      t.from == blamed.state
+        and t.event == blamed.event
+        and (any earlier in transitions[..at] { conflict(earlier, t) })
+        and not has_conflict(transitions[..at])
+    }
   }
 
   claim if succeeds { result.start() == start }
@@ -175,6 +183,12 @@ proof fn refusal_is_final(machine: Machine, history: [Text], size: Int) {
   claim if machine.allows(history) { machine.allows(history[..size]) }
 
   if size < history.size { refusal_is_final(machine, history[..history.size - 1], size) }
+}
+
+spec fn has_conflict(transitions: [Transition]) -> Bool {
+  any a in transitions {
+    any b in transitions { conflict(a, b) }
+  }
 }
 
 spec fn conflict(a: Transition, b: Transition) -> Bool {

@@ -16,6 +16,18 @@ test "a transition may be repeated, but not contradicted" {
   }
 }
 
+test "the first contradiction is blamed, even in a state that can't be reached" {
+  transitions = [
+    Transition("shut", "open", "ajar"),
+    Transition("locked", "kick", "broken"),
+    Transition("ajar", "close", "shut"),
+    Transition("locked", "kick", "ajar"),
+    Transition("shut", "open", "wide"),
+  ]
+
+  expect Machine("shut", transitions) fails Ambiguous { state: "locked", event: "kick" }
+}
+
 expect "{Ambiguous { state: "shut", event: "open" }}"
   == `the event "open" leads from "shut" to more than one state`
 
