@@ -4,6 +4,8 @@
 pub data Transition { from: Text, event: Text, to: Text }
 
 pub fn Transition.new(take from: Text, take event: Text, take to: Text) -> Transition {
+  claim result.from == old from and result.event == old event and result.to == old to
+
   Transition { from, event, to }
 }
 
@@ -57,6 +59,7 @@ pub fn Machine.new(start: Str, transitions: [Transition]) -> Machine fails Ambig
   }
 
   claim if succeeds { result.start() == start }
+  claim if succeeds { result.states() == mentioned_states(start, transitions) }
   claim if succeeds {
     every t in transitions { result.next(t.from, t.event) == t.to }
   }
@@ -71,6 +74,7 @@ pub fn Machine.new(start: Str, transitions: [Transition]) -> Machine fails Ambig
 
   var machine = Machine { names: [start], ids: Map.of_pairs([(start, 0)]), moves: [Map()] }
   for at, transition in transitions {
+    invariant machine.names == mentioned_states(start, transitions[..at])
     invariant every t in transitions[..at] { machine.next(t.from, t.event) == t.to }
     invariant every state: Text, event: Text {
       if machine.next(state, event) is some(to) {
@@ -88,6 +92,7 @@ fn Machine.add(edit self, transition: Transition) fails Ambiguous {
   claim fails
     == ((old self).next(transition.from, transition.event) is some(to) and to != transition.to)
   claim @start() == (old self).start()
+  claim @names == with_state(with_state(old @names, transition.from), transition.to)
   claim if succeeds { @next(transition.from, transition.event) == transition.to }
   claim every state: Text, event: Text {
     (state == transition.from and event == transition.event)
@@ -105,6 +110,7 @@ fn Machine.add(edit self, transition: Transition) fails Ambiguous {
 
 fn Machine.add_state(edit self, name: Str) -> StateId {
   claim @ids.get(name) == result and (old @names).is_prefix_of(@names)
+  claim @names == with_state(old @names, name)
   claim every state: Text, event: Text { @next(state, event) == (old self).next(state, event) }
 
   if @ids.get(name) is some(id) { return id }
@@ -183,6 +189,22 @@ proof fn refusal_is_final(machine: Machine, history: [Text], size: Int) {
   claim if machine.allows(history) { machine.allows(history[..size]) }
 
   if size < history.size { refusal_is_final(machine, history[..history.size - 1], size) }
+}
+
+// The start, and then each other state when a transition first mentions it.
+spec fn mentioned_states(start: Text, transitions: [Transition]) -> [Text] {
+  claim every state: Text {
+    result.has(state)
+      == (state == start or any t in transitions { t.from == state or t.to == state })
+  }
+
+  last = transitions.last() else return [start]
+  earlier = mentioned_states(start, transitions[..transitions.size - 1])
+  with_state(with_state(earlier, last.from), last.to)
+}
+
+spec fn with_state(states: [Text], state: Text) -> [Text] {
+  if states.has(state) { states } else { states + [state] }
 }
 
 spec fn has_conflict(transitions: [Transition]) -> Bool {

@@ -7,6 +7,23 @@ test "a machine has the transitions that it was given, and no others" {
 
 test "a machine needs no transitions" { expect Machine("only", []).states() == ["only"] }
 
+test "states are listed once each, as they're first mentioned, after the start" {
+  machine = Machine("m", [
+    Transition("z", "go", "a"),
+    Transition("k", "go", "m"),
+    Transition("a", "go", "z"),
+  ])
+  expect machine.states() == ["m", "z", "a", "k"]
+}
+
+test "names are compared exactly, and may be empty" {
+  machine =
+    Machine("", [Transition("", "go", "a"), Transition("", "Go", "A"), Transition("", "go ", "a ")])
+  expect machine.states() == ["", "a", "A", "a "]
+  expect machine.next("", "Go") == "A" and machine.next("", "go ") == "a "
+  expect machine.next("", "") is none
+}
+
 test "a transition may be repeated, but not contradicted" {
   opens = Transition("shut", "open", "ajar")
   expect Machine("shut", [opens, opens]).next("shut", "open") == "ajar"
