@@ -17,6 +17,11 @@ pub fn Migration.differences(self, allowed_by: Version, limit: Size? = none) -> 
     every i in 0..j { result[i].events.size <= result[j].events.size }
   }
 
+  // No place is listed twice, so a limit isn't spent on repeats.
+  claim every j in 0..result.size {
+    every i in 0..j { not at_same_place(result[i], result[j]) }
+  }
+
   claim if limit is some(most) { result.size <= most }
 
   // Wherever the machines part ways, the list has a way there that's no longer, unless it's full.
@@ -84,7 +89,9 @@ fn Migration.partings(self, allowed_by: Version) -> List<Parting> {
   }
 
   claim every j in 0..result.size {
-    every i in 0..j { result[i].index <= result[j].index }
+    every i in 0..j {
+      result[i].index <= result[j].index and result[i] != result[j]
+    }
   }
 
   var found = List<Parting>()
@@ -95,7 +102,7 @@ fn Migration.partings(self, allowed_by: Version) -> List<Parting> {
     }
 
     invariant every j in 0..found.size {
-      every i in 0..j { found[i].index <= found[j].index }
+      every i in 0..j { found[i].index <= found[j].index and found[i] != found[j] }
     }
 
     new_id = visit.new_id else continue
@@ -113,6 +120,7 @@ fn Migration.partings(self, allowed_by: Version) -> List<Parting> {
 }
 
 fn events_missing_from(refuser: Map<Text, StateId>, allower: Map<Text, StateId>) -> List<Text> {
+  claim are_distinct(result)
   claim every event: Text {
     result.has(event) == (allower.has(event) and not refuser.has(event))
   }
@@ -156,10 +164,11 @@ pub spec fn Migration.is_real(self, allowed_by: Version, difference: Difference)
 
 // The two part ways at the same place, and the listed one is no longer.
 pub spec fn stands_for(listed: Difference, other: Difference) -> Bool {
-  listed.old_state == other.old_state
-    and listed.new_state == other.new_state
-    and listed.events.last() == other.events.last()
-    and listed.events.size <= other.events.size
+  at_same_place(listed, other) and listed.events.size <= other.events.size
+}
+
+pub spec fn at_same_place(a: Difference, b: Difference) -> Bool {
+  a.old_state == b.old_state and a.new_state == b.new_state and a.events.last() == b.events.last()
 }
 
 spec fn Migration.parts_at(self, allowed_by: Version, parting: Parting) -> Bool {

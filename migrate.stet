@@ -142,9 +142,9 @@ pub spec fn Mapping.includes(self, outcome: Str?) -> Bool {
   }
 }
 
-spec fn are_distinct(outcomes: [Text?]) -> Bool {
-  every j in 0..outcomes.size {
-    every i in 0..j { outcomes[i] != outcomes[j] }
+spec fn are_distinct<T: Exact + Equal>(items: [T]) -> Bool {
+  every j in 0..items.size {
+    every i in 0..j { items[i] != items[j] }
   }
 }
 

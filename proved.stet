@@ -20,6 +20,11 @@ pub fn compare_with_renamed(
     every state, new_name in names {
       if result.mapping(state) returns found { found is :unreachable or found == :one(new_name) }
     }
+  } by {
+    // It can't have two outcomes, since both would be the new name.
+    if result.mapping(state) returns mapped and mapped is :depends_on_history(outcomes) {
+      prove mapped.includes(outcomes[0]) and mapped.includes(outcomes[1])
+    }
   }
 
   old_machine = Machine(start, transitions)
