@@ -207,7 +207,7 @@ spec fn with_state(states: [Text], state: Text) -> [Text] {
   if states.has(state) { states } else { states + [state] }
 }
 
-spec fn has_conflict(transitions: [Transition]) -> Bool {
+internal spec fn has_conflict(transitions: [Transition]) -> Bool {
   any a in transitions {
     any b in transitions { conflict(a, b) }
   }

@@ -1,5 +1,22 @@
 // This file is only here for its proofs. The package's users can't import it.
+import ./machine { has_conflict }
 import ./migrate { Machine, Migration, Transition }
+
+// Moving a whole state's cases never puts one where its own history wouldn't, and giving up on a
+// state never abandons a case that could have moved.
+pub proof fn mapping_agrees_with_placing(migration: Migration, history: [Text], state: Text) {
+  require migration.old_machine.state_after(history) == state
+
+  claim match migration.mapping(state) {
+    :one(new_state) => migration.place(history, state) == :placed(new_state)
+    :no_match => migration.place(history, state) is :refused(_)
+    :depends_on_history(outcomes) => match migration.place(history, state) {
+      :placed(new_state) => outcomes.has(new_state)
+      :refused(_) => outcomes.has(none)
+    }
+    :unreachable => false
+  }
+}
 
 // Renaming states alone is never reported as a change in behavior, and every state that can hold a
 // case maps to its new name. The renamed transitions may be in any order.
@@ -11,6 +28,8 @@ pub fn compare_with_renamed(
 ) -> Migration {
   proved require is_renaming(names, start, transitions, renamed)
 
+  // Renaming never makes a machine ambiguous, so the rest covers every machine that can be built.
+  claim fails == has_conflict(transitions)
   claim if succeeds { result.has_same_behavior() }
   claim if succeeds {
     result.differences(:old_machine).is_empty() and result.differences(:new_machine).is_empty()
@@ -24,6 +43,16 @@ pub fn compare_with_renamed(
     // It can't have two outcomes, since both would be the new name.
     if result.mapping(state) returns mapped and mapped is :depends_on_history(outcomes) {
       prove mapped.includes(outcomes[0]) and mapped.includes(outcomes[1])
+    }
+  }
+
+  // No case is stranded: with or without its history, it moves to its state's new name.
+  claim if succeeds {
+    every history: List<Text> {
+      if result.old_machine.state_after(history) is some(state) {
+        result.mapping(state) == :one(names[state])
+          and result.place(history, state) == :placed(names[state])
+      }
     }
   }
 
