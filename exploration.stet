@@ -20,6 +20,8 @@ pub type Exploration {
   // For each old state, the new states that it's paired with, and each pair's index in `visits`.
   pub readonly landings: List<Map<StateId?, Size>>,
 }
+  // Each old state's pairs are in the order in which they were visited.
+  claim every paired in @landings { are_in_visit_order(paired, @visits.size) }
 
 pub fn Exploration.new(old_machine: Machine, new_machine: Machine) -> Exploration {
   claim result.covers(old_machine, new_machine)
@@ -75,6 +77,7 @@ fn Exploration.expand(edit self, old_machine: Machine, new_machine: Machine, par
 
 fn Exploration.record(edit self, take visit: Visit) {
   require visit.old_id < @landings.size
+  proved require not @landings[visit.old_id].has(visit.new_id)
 
   @landings[visit.old_id][visit.new_id] = @visits.size
   @visits.push(visit)
@@ -139,6 +142,13 @@ spec fn Exploration.is_indexed(self) -> Bool {
         i < @visits.size and @visits[i].old_id == old_id and @visits[i].new_id == new_id
       }
     }
+}
+
+spec fn are_in_visit_order(paired: Map<StateId?, Size>, visit_count: Int) -> Bool {
+  entries = paired.entry_list()
+  every j, entry in entries {
+    entry.value < visit_count and every i in 0..j { entries[i].value < entry.value }
+  }
 }
 
 spec fn Exploration.is_nearest_first(self) -> Bool {

@@ -71,6 +71,10 @@ pub fn Migration.mapping(self, old_state: Str) -> Mapping fails UnknownState {
     outcomes.size >= 2 and are_distinct(outcomes)
   }
 
+  claim if succeeds and result is :depends_on_history(outcomes) {
+    @are_nearest_first(old_state, outcomes)
+  }
+
   old_id = @old_machine.ids.get(old_state) else fail UnknownState { name: old_state }
   outcomes = @outcomes(old_id)
   match outcomes {
@@ -86,6 +90,7 @@ fn Migration.outcomes(self, old_id: StateId) -> List<Text?> {
   spec old_state = @old_machine.names[old_id]
 
   claim are_distinct(result)
+  claim @are_nearest_first(old_state, result)
   claim every outcome in result { @can_lead_to(old_state, outcome) }
   claim every history: List<Text> {
     if @old_machine.state_after(history) == old_state {
@@ -101,6 +106,23 @@ fn Migration.outcomes(self, old_id: StateId) -> List<Text?> {
     prove @leads_to(@exploration.path(index), old_state, @new_machine.name_of(new_id))
     prove @can_lead_to(old_state, @new_machine.name_of(new_id))
     outcomes.push(@new_machine.name_of(new_id))
+  }
+
+  spec paired = @exploration.landings[old_id].entry_list()
+  prove outcomes.size == paired.size
+  prove every i, entry in paired { outcomes[i] == @new_machine.name_of(entry.key) }
+  prove every j in 0..outcomes.size {
+    every i in 0..j {
+      every history: List<Text> {
+        if @leads_to(history, old_state, outcomes[j]) {
+          @can_lead_within(history.size, old_state, outcomes[i])
+        }
+      }
+    }
+  } by {
+    history_is_visited(@exploration, @old_machine, @new_machine, history)
+    path_leads_there(@exploration, @old_machine, @new_machine, paired[i].value)
+    prove @leads_to(@exploration.path(paired[i].value), old_state, outcomes[i])
   }
 
   outcomes
@@ -131,6 +153,25 @@ pub spec fn Migration.leads_to(self, history: [Text], old_state: Str, new_state:
 
 spec fn Migration.can_lead_to(self, old_state: Str, new_state: Str?) -> Bool {
   any history: List<Text> { @leads_to(history, old_state, new_state) }
+}
+
+// Whatever history leads to one of the outcomes, each earlier outcome has one that's no longer.
+spec fn Migration.are_nearest_first(self, old_state: Str, outcomes: [Text?]) -> Bool {
+  every j in 0..outcomes.size {
+    every i in 0..j {
+      every history: List<Text> {
+        if @leads_to(history, old_state, outcomes[j]) {
+          @can_lead_within(history.size, old_state, outcomes[i])
+        }
+      }
+    }
+  }
+}
+
+spec fn Migration.can_lead_within(self, size: Int, old_state: Str, new_state: Str?) -> Bool {
+  any history: List<Text> {
+    history.size <= size and @leads_to(history, old_state, new_state)
+  }
 }
 
 pub spec fn Mapping.includes(self, outcome: Str?) -> Bool {
