@@ -1,0 +1,43 @@
+// Generates the machines that tests are run on. They vary in their names, start, events and order
+// of transitions, and have few enough states that transitions often repeat or contradict each
+// other.
+import migrate { Machine, Transition }
+
+// Neither list is in order, and some names differ only by case or by a space.
+pub const state_names: List<Text> = ["m", "a", "", "z", "A", "é", "a "]
+pub const event_names: List<Text> = ["y", "", "x", "Y"]
+
+pub type Slot = Int where 0 <= it <= 4
+pub type Letter = Int where 0 <= it <= 3
+
+// Where in `state_names` a machine's names begin.
+pub type Naming = Int where 0 <= it <= 6
+
+pub data Arrow { from: Slot, event: Letter, to: Slot }
+pub type Arrows = List<Arrow> where it.size <= 24
+pub data Drawing { naming: Naming, start: Slot, arrows: Arrows }
+
+// What a machine is built from.
+pub data Rules { start: Text, transitions: List<Transition> }
+
+pub fn Drawing.rules(self) -> Rules {
+  Rules {
+    start: @name_of(@start),
+    transitions: @arrows.map(arrow => Transition {
+      from: @name_of(arrow.from),
+      event: event_names[arrow.event],
+      to: @name_of(arrow.to),
+    }),
+  }
+}
+
+pub fn Drawing.name_of(self, slot: Slot) -> Text {
+  state_names[(@naming + slot) % state_names.size]
+}
+
+pub fn Rules.machine(self) -> Machine { Machine(@start, @transitions) }
+
+// The model of a machine: it searches the list for the first transition that fits.
+pub fn Rules.after(self, state: Text?, event: Str) -> Text? {
+  (try @transitions.first_where(t => t.from == state and t.event == event)).to
+}
