@@ -14,8 +14,7 @@ pub type Letter = Int where 0 <= it <= 3
 pub type Naming = Int where 0 <= it <= 6
 
 pub data Arrow { from: Slot, event: Letter, to: Slot }
-pub type Arrows = List<Arrow> where it.size <= 24
-pub data Drawing { naming: Naming, start: Slot, arrows: Arrows }
+pub data Drawing { naming: Naming, start: Slot, arrows: List<Arrow> }
 
 // What a machine is built from.
 pub data Rules { start: Text, transitions: List<Transition> }
@@ -40,4 +39,13 @@ pub fn Rules.machine(self) -> Machine { Machine(@start, @transitions) }
 // The model of a machine: it searches the list for the first transition that fits.
 pub fn Rules.after(self, state: Text?, event: Str) -> Text? {
   (try @transitions.first_where(t => t.from == state and t.event == event)).to
+}
+
+// Leaves out each arrow that contradicts an earlier one. Repeats stay.
+pub fn Drawing.without_conflicts(self) -> Drawing {
+  arrows = @arrows.filter(arrow => {
+    @arrows.first_where(other => other.from == arrow.from and other.event == arrow.event) == arrow
+  })
+
+  Drawing { ..self, arrows }
 }

@@ -1,52 +1,50 @@
-// Compares the package with a slow model, which tries every sequence of events and looks each step
-// up in the list of transitions. It calls nothing of the package's.
-import migrate { Difference, Machine, Mapping, Migration, Transition, Version }
+// Compares the package with a slow model, which tries sequences of events and looks each step up in
+// the list of transitions. The model calls nothing of the package's.
+import migrate { Difference, Mapping, Migration, Refusal, Transition, UnknownState, Version }
+import ./drawn { Arrow, Drawing, Naming, Rules, event_names, state_names }
 
-type Target = Int where 0 <= it <= 3
-
-// Three states and two events, with one target for each, where 3 means that it's refused.
-type Sketch = [Target; 6]
-
-const states: List<Text> = ["a", "b", "c"]
-const alphabet: List<Text> = ["x", "y"]
-
-// There are at most 3 * 4 pairs of an old state and an outcome, so each is reached within 11
-// events.
-const longest_history = 11
-
-fn transitions_of(sketch: Sketch) -> List<Transition> {
-  var transitions = List<Transition>()
-  for i, target in sketch {
-    if target < 3 {
-      transitions.push(Transition {
-        from: states[i / 2],
-        event: alphabet[i % 2],
-        to: states[target],
-      })
-    }
+// The events that a state allows, in the order in which they were first listed.
+fn events_from(rules: Rules, state: Text?) -> List<Text> {
+  var events = List<Text>()
+  for t in rules.transitions {
+    if t.from == state { events.push_unique(t.event) }
   }
 
-  transitions
+  events
 }
 
-fn after(transitions: [Transition], state: Text?, event: Str) -> Text? {
-  (try transitions.first_where(t => t.from == state and t.event == event)).to
+fn first_refusal(rules: Rules, history: [Text]) -> Refusal? {
+  var state = rules.start
+  for at, event in history {
+    state = rules.after(state, event) else return Refusal { at, state, event }
+  }
+
+  none
 }
 
 data Run { history: List<Text>, old_state: Text?, new_state: Text? }
 
-// Every history that the old machine allows, shortest first, and each that goes one event too far.
-fn all_runs(old_rules: [Transition], new_rules: [Transition]) -> List<Run> {
-  var runs: List<Run> = [Run { history: [], old_state: "a", new_state: "a" }], at = 0
+// Every history of up to `depth` events that the old machine allows, and each that goes one event
+// too far. Past that depth, only the first history to reach each pair of states is continued. The
+// shortest come first, and ties follow the old machine's list.
+fn all_runs(old_rules: Rules, new_rules: Rules, alphabet: [Text], depth: Size) -> List<Run> {
+  var runs: List<Run> = [
+    Run { history: [], old_state: old_rules.start, new_state: new_rules.start },
+  ]
+  var seen = Set<(Text?, Text?)>(), at = 0
   while at < runs.size {
     run = runs[at]
     at += 1
-    if run.old_state is none or run.history.size == longest_history { continue }
-    for event in alphabet {
+    is_first = seen.add((run.old_state, run.new_state))
+    if run.old_state is none or (run.history.size >= depth and not is_first) { continue }
+
+    var events = events_from(old_rules, run.old_state)
+    for event in alphabet { events.push_unique(event) }
+    for event in events {
       runs.push(Run {
         history: run.history + [event],
-        old_state: after(old_rules, run.old_state, event),
-        new_state: after(new_rules, run.new_state, event),
+        old_state: old_rules.after(run.old_state, event),
+        new_state: new_rules.after(run.new_state, event),
       })
     }
   }
@@ -67,8 +65,8 @@ fn expected_mapping(runs: [Run], state: Text) -> Mapping {
 
 fn expected_differences(
   runs: [Run],
-  allower: [Transition],
-  refuser: [Transition],
+  allower: Rules,
+  refuser: Rules,
   allowed_by: Version,
 ) -> List<Difference> {
   var found = List<Difference>(), seen = Set<(Text, Text)>()
@@ -82,8 +80,8 @@ fn expected_differences(
       (new_state, old_state)
     }
 
-    for event in alphabet {
-      if after(allower, allowing, event) is not none and after(refuser, refusing, event) is none {
+    for event in events_from(allower, allowing) {
+      if refuser.after(refusing, event) is none {
         found.push(Difference { events: run.history + [event], old_state, new_state })
       }
     }
@@ -92,34 +90,111 @@ fn expected_differences(
   found
 }
 
-test "every answer agrees with trying all histories" (old_sketch: Sketch, new_sketch: Sketch) {
-  old_rules = transitions_of(old_sketch)
-  new_rules = transitions_of(new_sketch)
-  migration = Migration(Machine("a", old_rules), Machine("a", new_rules))
-  runs = all_runs(old_rules, new_rules)
+fn check_differences(migration: Migration, allowed_by: Version, expected: [Difference]) {
+  expect migration.differences(allowed_by) == expected
+  for limit in 0..=expected.size + 1 {
+    expect migration.differences(allowed_by, limit) == expected.first_items(limit)
+  }
+}
+
+// The name may or may not be one of the old machine's.
+fn check_state(migration: Migration, old_rules: Rules, runs: [Run], state: Text) {
+  if state == old_rules.start or old_rules.transitions.any(t => t.from == state or t.to == state) {
+    expect migration.mapping(state) == expected_mapping(runs, state)
+  } else {
+    expect migration.mapping(state) fails UnknownState(unknown) and unknown.name == state
+  }
+
+  var outcomes: List<Text?> = [none]
+  for name in state_names { outcomes.push(name) }
+  for outcome in outcomes {
+    first = runs.first_where(run => run.old_state == state and run.new_state == outcome)
+    expect migration.example_history(state, outcome) == first?.history
+  }
+}
+
+fn check_case(migration: Migration, old_rules: Rules, new_rules: Rules, run: Run, recorded: Text?) {
+  if run.old_state is none {
+    expect migration.place(run.history, recorded) fails :impossible_history(refusal)
+      and refusal == first_refusal(old_rules, run.history)
+  } else if recorded is not none and recorded != run.old_state {
+    expect migration.place(run.history, recorded) fails :history_ends_elsewhere(state)
+      and state == run.old_state
+  } else if run.new_state is some(state) {
+    expect migration.place(run.history, recorded) == :placed(state)
+  } else {
+    expect migration.place(run.history, recorded) is :refused(refusal)
+      and refusal == first_refusal(new_rules, run.history)
+  }
+}
+
+fn check_every_answer(old_rules: Rules, new_rules: Rules, alphabet: [Text], depth: Size) {
+  migration = Migration(old_rules.machine(), new_rules.machine())
+  runs = all_runs(old_rules, new_rules, alphabet, depth)
 
   lost = expected_differences(runs, old_rules, new_rules, :old_machine)
   gained = expected_differences(runs, new_rules, old_rules, :new_machine)
-  expect migration.differences(:old_machine) == lost
-  expect migration.differences(:new_machine) == gained
+  check_differences(migration, :old_machine, lost)
+  check_differences(migration, :new_machine, gained)
   expect migration.has_same_behavior() == (lost.is_empty() and gained.is_empty())
 
-  for state in migration.old_machine.states() {
-    expect migration.mapping(state) == expected_mapping(runs, state)
-    outcomes: List<Text?> = ["a", "b", "c", none]
-    for outcome in outcomes {
-      first = runs.first_where(run => run.old_state == state and run.new_state == outcome)
-      expect migration.example_history(state, outcome) == first?.history
+  for state in state_names { check_state(migration, old_rules, runs, state) }
+
+  // A case's record has no state, the right one, or one that's usually wrong.
+  for i, run in runs {
+    records: List<Text?> = [none, run.old_state, state_names[i % state_names.size]]
+    for recorded in records { check_case(migration, old_rules, new_rules, run, recorded) }
+  }
+}
+
+type Target = Int where 0 <= it <= 3
+
+// Three states and two events, with one target for each, where 3 means that it's refused.
+type Sketch = [Target; 6]
+
+fn rules_of(sketch: Sketch) -> Rules {
+  var transitions = List<Transition>()
+  for i, target in sketch {
+    if target < 3 {
+      transitions.push(Transition {
+        from: state_names[i / 2],
+        event: event_names[i % 2],
+        to: state_names[target],
+      })
     }
   }
 
-  for run in runs {
-    if run.old_state is none {
-      expect migration.place(run.history) fails :impossible_history(_)
-    } else if run.new_state is some(state) {
-      expect migration.place(run.history, run.old_state) == :placed(state)
-    } else {
-      expect migration.place(run.history, run.old_state) is :refused(_)
-    }
+  Rules { start: state_names[0], transitions }
+}
+
+test "every answer agrees with trying all histories" (old_sketch: Sketch, new_sketch: Sketch) {
+  // There are at most 3 * 4 pairs of an old state and an outcome, so each is reached within 11
+  // events.
+  check_every_answer(rules_of(old_sketch), rules_of(new_sketch), event_names[..2], depth: 11)
+}
+
+fn check_drawings(old_drawing: Drawing, new_drawing: Drawing) {
+  old_rules = old_drawing.without_conflicts().rules()
+  new_rules = new_drawing.without_conflicts().rules()
+  check_every_answer(old_rules, new_rules, event_names, depth: 3)
+}
+
+test "every answer agrees with the model for unrelated machines" (a: Drawing, b: Drawing) {
+  check_drawings(a, b)
+}
+
+// Unrelated machines tend to part ways at once. These differ by one arrow, which may be far in.
+test "every answer agrees with the model for a small revision" (
+  before: Drawing,
+  naming: Naming,
+  change: Arrow,
+) {
+  revised = Drawing {
+    naming,
+    start: before.start,
+    arrows: [change] + before.without_conflicts().arrows.reversed(),
   }
+
+  check_drawings(before, revised)
+  check_drawings(revised, before)
 }
