@@ -22,6 +22,9 @@
 
 ## Other rules
 - Among equally short sequences, the order in which the transitions were listed decides, so the
-  names of states never do. A state's outcomes are in the order of their shortest histories.
-- A machine's states are its start and those that its transitions mention.
+  names of states never do. It decides at the first event where they differ, by the old machine's
+  list, or for a difference's last event, by the list of the machine that allows it. A repeated
+  transition counts where it's first listed.
+- A state's outcomes are in the order of their shortest histories.
+- A machine's states are its start and those that its transitions mention, in order of first mention.
 - A history that the old machine refuses is never placed, even if the new one would allow it.
