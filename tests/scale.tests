@@ -17,6 +17,25 @@ test "a change at the end of a long process is found" {
   expect migration.mapping("s19999") == :one("s19999") and migration.mapping("s20000") == :no_match
 }
 
+// The old machine can be canceled at every step, and the new one never.
+fn without_canceling(length: Size) -> Migration {
+  cancels = List.filled_by(length, i => Transition("s{i}", "cancel", "canceled"))
+  Migration(Machine("s0", chain(length) + cancels), Machine("s0", chain(length)))
+}
+
+test "with no limit, every difference is listed" {
+  expect without_canceling(1_500).differences(:old_machine).size == 1_500
+}
+
+// Spelling out all of these differences would take over a billion events.
+test "a limit keeps a long process that differs at every step cheap" {
+  migration = without_canceling(50_000)
+  expect not migration.has_same_behavior()
+  expect migration.differences(:old_machine, limit: 2)
+      .map(difference => difference.events.join(" "))
+    == ["cancel", "tick cancel"]
+}
+
 test "loops of coprime lengths pair every old state with every new one" {
   migration = Migration(ring(100), ring(101))
   expect migration.has_same_behavior()
