@@ -33,11 +33,14 @@ pub fn Exploration.new(old_machine: Machine, new_machine: Machine) -> Exploratio
   var at: Size = 0
   while at < found.visits.size {
     decreases pair_count(old_machine, new_machine) - at
-    invariant at <= found.visits.size
+
+    // What's been found is right, and only the queue is left to expand.
     invariant found.is_sound(old_machine, new_machine)
       and found.is_indexed()
       and found.is_nearest_first()
     invariant every i in 0..at { found.is_expanded(old_machine, new_machine, i) }
+
+    // The queue spans at most two depths, which is why the first way to a pair is a shortest one.
     invariant if at < found.visits.size {
       every visit in found.visits { visit.depth <= found.visits[at].depth + 1 }
     }

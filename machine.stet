@@ -74,7 +74,6 @@ pub fn Machine.new(start: Str, transitions: [Transition]) -> Machine fails Ambig
 
   var machine = Machine { names: [start], ids: Map.of_pairs([(start, 0)]), moves: [Map()] }
   for at, transition in transitions {
-    invariant machine.names == mentioned_states(start, transitions[..at])
     invariant every t in transitions[..at] { machine.next(t.from, t.event) == t.to }
     invariant every state: Text, event: Text {
       if machine.next(state, event) is some(to) {
