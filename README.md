@@ -73,23 +73,43 @@ Each difference holds its whole sequence, so give a `limit` if the machines are 
 
 ## What's proved
 These hold for all machines, and histories of any length.
-- A machine has the start and the transitions that it was given, and no others. It's rejected exactly
-  when two of them conflict.
+- A machine has the start and the transitions that it was given, and no others. Its states are just
+  those that they mention, in order of first mention. It's rejected exactly when two transitions
+  conflict, with the state and event of the first that contradicts an earlier one.
 - A placed case lands exactly where replaying its history in the new machine would put it. It's
-  refused only if the new machine refuses that history, and the refusal names the first such event.
-  `place` fails only for the two reasons above, and always for those.
+  refused only if the new machine refuses that history, and the refusal gives the first such event,
+  its position and the state that refused it.
+- `place` fails only for the two reasons above, and always for those. The failure gives the old
+  machine's first refusal, or else the state that the history really leads to.
 - A state's mapping includes the outcome of every history that reaches it, and no other. So it's
   `:one` exactly when the state can be reached and every way of reaching it agrees on a new state.
-- Renaming states alone gives no differences, and maps each reachable state to its new name
-  (proved.stet).
+  Outcomes are listed once each, by the length of their shortest histories. `mapping` fails exactly
+  when the name isn't an old state, and gives that name.
+- Moving a case by its state's `:one` puts it where `place` would, and `place` refuses every case in
+  a state that has `:no_match` (proved.stet).
+- Renaming states alone gives a machine that's accepted and has no differences. Each reachable state
+  maps to its new name, and each case is placed there (proved.stet).
 - Every difference is real, and they come shortest first. No sequence that only that machine allows
-  is shorter than the first. Unless the limit cuts the list short, each place where the machines part
-  ways is listed, by a shortest way there.
+  is shorter than the first. Each place where the machines part ways is listed exactly once, by a
+  shortest way there. A limit only leaves places out once it's reached, and none that's nearer than
+  one that's listed.
 - `has_same_behavior` is true exactly when the machines allow the same sequences.
 - `example_history` finds a history whenever there is one, and none is shorter.
 - Every call ends, and none panics, given enough memory.
 
+The proofs stop at what you pass in. `place` checks on every call that a history is possible, and
+ends in the recorded state if you give one, but it can't know that it's what really happened.
+
 ## What's only tested
-That no difference is listed twice, the order of ties and of outcomes, and what failures hold and
-say. Besides examples, the tests compare the package's answers with a model that tries every history
-on small generated machines.
+- Which of several equally short sequences is chosen, and the order of equally near differences and
+  outcomes. [NOTES.md](NOTES.md) has the rule.
+- The wording of messages, and the demo's report.
+- That leaving out `limit` or `old_state` is the same as passing `none`.
+- That large machines stay cheap, and that a limit saves the work of spelling out the rest. These
+  tests only catch a gross slowdown. The times under Cost were measured by hand.
+
+Besides examples, the tests compare the package's answers and failures with a slow model, on generated
+machines of up to five states and four events. These vary in their names, start and order of
+transitions, and have repeated and conflicting transitions. The calls have limits, unknown states and
+wrong recorded states. On machines of three states and two events, the model tries every history that's
+short enough to reach anything new.
