@@ -108,6 +108,7 @@ fn Migration.outcomes(self, old_id: StateId) -> List<Text?> {
     outcomes.push(@new_machine.name_of(new_id))
   }
 
+  // The outcomes are in the order of their visits, so an earlier one's path is no longer.
   spec paired = @exploration.landings[old_id].entry_list()
   prove outcomes.size == paired.size
   prove every i, entry in paired { outcomes[i] == @new_machine.name_of(entry.key) }
