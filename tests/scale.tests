@@ -50,3 +50,19 @@ test "thousands of cases are placed" {
     expect migration.place(ticks(age), "s{age % 10}") == :placed("s{age % 7}")
   }
 }
+
+// Events that a state allows without moving on.
+fn notes(state: Str, count: Size) -> List<Transition> {
+  List.filled_by(count, i => Transition(state, "note{i}", state))
+}
+
+// There are 5,001 pairs of states, and five million places where the machines part ways. It asks
+// many times, so that finding all of those would run a test out of time and not out of memory.
+test "a limit keeps a revision that allows many new events at every step cheap" {
+  free_form = Machine("open", notes("open", 1_000) + [Transition("open", "tick", "open")])
+  migration = Migration(Machine("s0", chain(5_000)), free_form)
+  for _ in 0..1_000 {
+    expect migration.differences(:new_machine, limit: 1).map(difference => difference.events)
+      == [["note0"]]
+  }
+}
