@@ -1,5 +1,5 @@
 // Sizes that generated tests don't reach.
-import migrate { Machine, Migration, Transition }
+import migrate { Machine, Migration, Transition, Version }
 
 fn chain(length: Size) -> List<Transition> {
   List.filled_by(length, i => Transition("s{i}", "tick", "s{i + 1}"))
@@ -64,5 +64,34 @@ test "a limit keeps a revision that allows many new events at every step cheap" 
   for _ in 0..1_000 {
     expect migration.differences(:new_machine, limit: 1).map(difference => difference.events)
       == [["note0"]]
+  }
+}
+
+// A ring with many more events in each state.
+fn wide_ring(length: Size) -> Machine {
+  extra = List.filled_by(length, i => notes("s{i}", 1_000)).flat_map(list => list)
+  Machine("s0", extra + chain(length - 1) + [Transition("s{length - 1}", "tick", "s0")])
+}
+
+// Either machine may be the wide one, and the pairs may come from one ring's length or from both.
+// There are some two million places where they part ways, which is too many to find each time.
+test "no call with a short answer pays for all the places where the machines part ways" {
+  (wide_length, plain_length) = each((1, 2_000), (43, 47))
+  wide = wide_ring(wide_length)
+  plain = ring(plain_length)
+  allowed_by = each(Version.all)
+  migration = match allowed_by {
+    :old_machine => Migration(wide, plain)
+    :new_machine => Migration(plain, wide)
+  }
+
+  for round in 0..500 {
+    limit = round % 10
+    expect migration.differences(allowed_by, limit).map(difference => difference.events.join(" "))
+      == List.filled_by(limit, i => "note{i}")
+    expect not migration.has_same_behavior()
+    expect migration.mapping("s0") is :one(_) | :depends_on_history(_)
+    expect migration.example_history("s0", "s0") == ticks(0)
+    expect migration.place([], "s0") == :placed("s0")
   }
 }
