@@ -44,10 +44,9 @@ pub fn Migration.differences(self, allowed_by: Version, limit: Size? = none) -> 
     }
   }
 
-  partings = @partings(allowed_by)
-  kept = partings.first_items(limit else partings.size)
+  partings = @partings(allowed_by, limit)
   var found = List<Difference>()
-  for at, parting in kept {
+  for at, parting in partings {
     invariant found.size == at
     invariant every i in 0..at {
       @describes(found[i], partings[i]) and @is_real(allowed_by, found[i])
@@ -82,10 +81,16 @@ pub fn Migration.has_same_behavior(self) -> Bool {
 // An event that only one machine allows, at the visit with this index.
 data Parting { index: Size, event: Text }
 
-fn Migration.partings(self, allowed_by: Version) -> List<Parting> {
+// Lists them nearest first. It stops looking at the limit, since every pair of states can have one
+// for every event.
+fn Migration.partings(self, allowed_by: Version, limit: Size?) -> List<Parting> {
+  claim if limit is some(most) { result.size <= most }
   claim every parting in result { @parts_at(allowed_by, parting) }
   claim every parting: Parting {
-    if @parts_at(allowed_by, parting) { result.has(parting) }
+    if @parts_at(allowed_by, parting) {
+      result.has(parting)
+        or (limit == result.size and every listed in result { listed.index <= parting.index })
+    }
   }
 
   claim every j in 0..result.size {
@@ -96,6 +101,7 @@ fn Migration.partings(self, allowed_by: Version) -> List<Parting> {
 
   var found = List<Parting>()
   for index, visit in @exploration.visits {
+    invariant if limit is some(most) { found.size <= most }
     invariant every parting in found { parting.index < index and @parts_at(allowed_by, parting) }
     invariant every parting: Parting {
       if parting.index < index and @parts_at(allowed_by, parting) { found.has(parting) }
@@ -114,6 +120,10 @@ fn Migration.partings(self, allowed_by: Version) -> List<Parting> {
     }
 
     found.append(events.map(event => Parting { index, event }))
+    if limit is some(most) and found.size >= most {
+      found.truncate(most)
+      break
+    }
   }
 
   found
