@@ -93,6 +93,8 @@ These hold for all machines, and histories of any length.
   is shorter than the first. Each place where the machines part ways is listed exactly once, by a
   shortest way there. A limit only leaves places out once it's reached, and none that's nearer than
   one that's listed.
+- With no `limit`, no place is left out. With no `old_state`, a case is placed as if the right one had
+  been given (proved.stet).
 - `has_same_behavior` is true exactly when the machines allow the same sequences.
 - `example_history` finds a history whenever there is one, and none is shorter.
 - Every call ends, and none panics, given enough memory.
@@ -104,7 +106,6 @@ ends in the recorded state if you give one, but it can't know that it's what rea
 - Which of several equally short sequences is chosen, and the order of equally near differences and
   outcomes. [NOTES.md](NOTES.md) has the rule.
 - The wording of messages, and the demo's report.
-- That leaving out `limit` or `old_state` is the same as passing `none`.
 - That large machines stay cheap, and that a limit saves the work of spelling out the rest. These
   tests only catch a gross slowdown. The times under Cost were measured by hand.
 

@@ -1,6 +1,6 @@
 // This file is only here for its proofs. The package's users can't import it.
 import ./machine { has_conflict }
-import ./migrate { Machine, Migration, Transition }
+import ./migrate { Difference, Machine, Migration, Transition, Version, stands_for }
 
 // Moving a whole state's cases never puts one where its own history wouldn't, and giving up on a
 // state never abandons a case that could have moved.
@@ -16,6 +16,20 @@ pub proof fn mapping_agrees_with_placing(migration: Migration, history: [Text], 
     }
     :unreachable => false
   }
+}
+
+// A case whose state isn't given is placed just as if the right one had been.
+pub proof fn history_is_enough(migration: Migration, history: [Text], state: Text) {
+  require migration.old_machine.state_after(history) == state
+
+  claim migration.place(history) == migration.place(history, state)
+}
+
+// Unless a limit is given, no place where the machines part ways is left out.
+pub proof fn nothing_is_left_out(migration: Migration, allowed_by: Version, other: Difference) {
+  require migration.is_real(allowed_by, other)
+
+  claim any listed in migration.differences(allowed_by) { stands_for(listed, other) }
 }
 
 // Renaming states alone is never reported as a change in behavior, and every state that can hold a
