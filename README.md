@@ -51,7 +51,7 @@ otherwise *refuses* it. A case's *history* is all of its events so far. Names ar
 | `differences(allowed_by, limit)` | Lists sequences that only `:old_machine` or only `:new_machine` allows, shortest first. There's one for each old state, new state and event at which they part ways. The limit is optional. |
 | `mapping(old_state)` | Says where that state's cases belong, as below. It fails if there's no such state. |
 | `example_history(old_state, new_state)` | Returns a shortest history that leads to both, if any does. With `none` as the new state, it's one that the new machine refuses. |
-| `place(history, old_state)` | Returns `:placed(new_state)`, or `:refused` with the event that the new machine refuses. It fails if the old machine refuses the history, or if that doesn't lead to `old_state`. The state is optional, but passing it catches a history that ends in the wrong place. |
+| `place(history, old_state)` | Returns `:placed(new_state)`, or `:refused` with the event that the new machine refuses and its index, from 0. It fails if the old machine refuses the history, or if that doesn't lead to `old_state`. The state is optional, but passing it catches a history that ends in the wrong place. |
 
 | Mapping | What it means | What to do |
 |-|-|-|
@@ -63,13 +63,19 @@ otherwise *refuses* it. A case's *history* is all of its events so far. Names ar
 A case is placed by its past, and follows the new rules from there. `differences` shows what it may
 have lost or gained.
 
+Behavior is only what's allowed and refused. Two final states that allow nothing behave alike, so a
+revision that sends "approve" to "rejected" and "reject" to "approved" counts as a renaming. Only
+`mapping` shows it. To have it reported, give each final state an event of its own.
+
 ## Cost
 Time and memory grow with the pairs of an old and a new state that some history leads to. For a
 revision, that's usually about the number of states. At worst it's the product of the two counts.
+Each pair takes a step for every event that its old state allows, and keeps a copy of one event's name.
 Exploring 100,000 renamed states with 10 events each took 0.2 s, and two unrelated machines of 1,000
 such states took 1.3 s, for a million pairs. Placing 100,000 cases of 100 events took 0.6 s.
 
-Each difference holds its whole sequence, so give a `limit` if the machines are large and far apart.
+Each pair can differ on every event, and each difference holds its whole sequence, so give a `limit` if
+the machines are large and far apart. The search stops there, and `has_same_behavior` stops at the first.
 
 ## What's proved
 These hold for all machines, and histories of any length.
@@ -104,9 +110,9 @@ ends in the recorded state if you give one, but it can't know that it's what rea
 
 ## What's only tested
 - Which of several equally short sequences is chosen, and the order of equally near differences and
-  outcomes. [NOTES.md](NOTES.md) has the rule.
+  outcomes. [NOTES.md](NOTES.md) has the rule. A limit follows that order too.
 - The wording of messages, and the demo's report.
-- That large machines stay cheap, and that a limit saves the work of spelling out the rest. These
+- That large machines stay cheap, and that a limit saves the work of finding the rest. These
   tests only catch a gross slowdown. The times under Cost were measured by hand.
 
 Besides examples, the tests compare the package's answers and failures with a slow model, on generated
