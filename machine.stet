@@ -125,6 +125,26 @@ pub fn Machine.start(self) -> Str { @names[0] }
 // Lists the states in the order in which they were first mentioned.
 pub fn Machine.states(self) -> [Text] { @names }
 
+// Every event that some state allows, whether or not a history reaches that state.
+internal fn Machine.events(self) -> Set<Text> {
+  claim every event: Text { result.has(event) == @has_event(event) }
+
+  var events = Set<Text>()
+  for id, exits in @moves {
+    invariant every event: Text {
+      events.has(event) == any earlier in 0..id { @moves[earlier].has(event) }
+    }
+
+    for event, _ in exits { events.add(event) }
+  }
+
+  events
+}
+
+pub spec fn Machine.has_event(self, event: Str) -> Bool {
+  any state in @states() { @next(state, event) is not none }
+}
+
 // Returns the state that an event leads to, or none if it's refused or there's no such state.
 pub fn Machine.next(self, state: Str, event: Str) -> Str? {
   @names[try @moves[try @ids.get(state)].get(event)]

@@ -8,17 +8,23 @@ must terminate
 
 import ./exploration { Exploration, history_is_visited, path_leads_there }
 import ./machine { StateId }
+import ./rules { Rulebook, are_valid, is_first_bad_rule, meaning_by }
 
-part differences
+part differences, translated
 
 pub type Machine = machine.Machine
 pub type Transition = machine.Transition
 pub type Ambiguous = machine.Ambiguous
 pub type Refusal = machine.Refusal
+pub type Rule = rules.Rule
+pub type RuleProblem = rules.RuleProblem
+pub type BadRule = rules.BadRule
 
 pub type Migration {
   pub readonly old_machine: Machine,
   pub readonly new_machine: Machine,
+  // It's empty, except in the Migration that a TranslatedMigration keeps to itself.
+  internal readonly rulebook: Rulebook,
   exploration: Exploration,
 }
   claim @exploration.covers(@old_machine, @new_machine)
@@ -27,10 +33,26 @@ pub type Migration {
 pub fn Migration.new(take old_machine: Machine, take new_machine: Machine) -> Migration {
   claim identical(result.old_machine, old old_machine)
   claim identical(result.new_machine, old new_machine)
+  claim result.has_no_rules()
+
+  Migration.explore(old_machine, new_machine, Rulebook.empty())
+}
+
+fn Migration.explore(
+  take old_machine: Machine,
+  take new_machine: Machine,
+  take rulebook: Rulebook,
+) -> Migration {
+  claim identical(result.old_machine, old old_machine)
+  claim identical(result.new_machine, old new_machine)
+  claim identical(result.rulebook, old rulebook)
 
   exploration = Exploration(old_machine, new_machine)
-  Migration { old_machine, new_machine, exploration }
+  Migration { old_machine, new_machine, rulebook, exploration }
 }
+
+// Each event stands for itself, as it does in every Migration that `Migration.new` makes.
+pub spec fn Migration.has_no_rules(self) -> Bool { @rulebook.is_empty() }
 
 // Where the cases in an old state belong.
 pub type Mapping =

@@ -1,5 +1,5 @@
 // Machines that several test files use.
-import migrate { Machine, Migration, Transition }
+import migrate { Machine, Migration, Rule, Transition }
 
 // Builds a machine from transitions such as "a go b, b stop a". It starts in the first state named.
 pub fn machine_of(text: Str) -> Machine {
@@ -25,5 +25,30 @@ pub fn approvals() -> Migration {
       "open small manager, open large director, open discard closed, manager approve done, "
         + "manager reject closed, director approve done, director reject closed"
     ),
+  )
+}
+
+// Builds rules from text such as "go: start run, stop in b:", where the second stands for nothing.
+pub fn rules_of(text: Str) -> List<Rule> {
+  text.split(',').map(part => {
+    (subject, meaning) = part.cut(':')
+    words = events(subject)
+    Rule(words[0], events(meaning else panic("a rule has a colon")), words.get(2))
+  })
+}
+
+pub fn purchases() -> Machine {
+  machine_of(
+    "draft submit triage, triage accept manager, triage withdraw closed, manager approve finance, "
+      + "manager reject closed, finance clear paid, finance reject closed"
+  )
+}
+
+// Purchases, with a step between the manager and finance.
+pub fn with_legal() -> Machine {
+  machine_of(
+    "draft submit triage, triage accept manager, triage withdraw closed, manager approve legal, "
+      + "manager reject closed, finance clear paid, finance reject closed, legal sign finance, "
+      + "legal veto closed"
   )
 }

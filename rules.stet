@@ -1,0 +1,156 @@
+// Rules that say what an old machine's events mean in a new one.
+
+import ./machine { Machine }
+
+// An old event stands for these new events, in order. With a state, that's only so when the event
+// leaves that old state, and there it wins over a rule that has none.
+pub data Rule { event: Text, stands_for: List<Text>, state: Text? = none }
+
+pub fn Rule.new(take event: Text, take stands_for: List<Text>, take state: Text? = none) -> Rule {
+  claim result.event == old event
+  claim result.stands_for == old stands_for and result.state == old state
+
+  Rule { event, stands_for, state }
+}
+
+pub type RuleProblem =
+  | no_such_old_event        // The old machine has it nowhere, or not in the rule's state.
+  | no_such_new_event(Text)  // The new machine has this one nowhere.
+  | disagrees                // An earlier rule for the same event and state says something else.
+
+// A list's first bad rule, which is at index `at`.
+pub data BadRule { at: Size, rule: Rule, problem: RuleProblem }
+
+BadRule is Shown {
+  fn text(self) -> Text {
+    place = if @rule.state is some(state) { " in \"{state}\"" } else { "" }
+    reason: Text = match @problem {
+      :no_such_old_event => "the old machine has no such event{place}"
+      :no_such_new_event(event) => "the new machine has no event \"{event}\""
+      :disagrees => "it disagrees with an earlier rule{place}"
+    }
+
+    "rule {@at + 1}, for \"{@rule.event}\": {reason}"
+  }
+}
+
+pub type Rulebook {
+  // For each old event, what it stands for in each state that has a rule, and in general at none.
+  meanings: Map<Text, Map<Text?, List<Text>>>,
+}
+
+pub fn Rulebook.empty() -> Rulebook { Rulebook { meanings: Map() } }
+
+pub fn Rulebook.is_empty(self) -> Bool { @meanings.is_empty() }
+
+// Checks the rules against the machines. Repeating a rule is harmless.
+pub fn Rulebook.new(old_machine: Machine, new_machine: Machine, rules: [Rule]) -> Rulebook
+    fails BadRule {
+  claim succeeds == are_valid(old_machine, new_machine, rules)
+  claim if fails BadRule(bad) { is_first_bad_rule(old_machine, new_machine, rules, bad) }
+  claim if succeeds {
+    every state: Text, event: Text {
+      result.meaning(state, event) == meaning_by(rules, state, event)
+    }
+  }
+
+  old_events = old_machine.events()
+  new_events = new_machine.events()
+  var book = Rulebook.empty()
+  for at, rule in rules {
+    invariant every i in 0..at { problem_with(old_machine, new_machine, rules, i) is none }
+    invariant every earlier in rules[..at] {
+      book.entry(earlier.state, earlier.event) == earlier.stands_for
+    }
+
+    invariant every state: Text?, event: Text {
+      if book.entry(state, event) is not none {
+        any earlier in rules[..at] { earlier.state == state and earlier.event == event }
+      }
+    }
+
+    is_old_event = if rule.state is some(state) {
+      old_machine.next(state, rule.event) is not none
+    } else {
+      old_events.has(rule.event)
+    }
+
+    if not is_old_event { fail BadRule { at, rule, problem: :no_such_old_event } }
+    if rule.stands_for.first_where(event => not new_events.has(event)) is some(event) {
+      fail BadRule { at, rule, problem: :no_such_new_event(event) }
+    }
+
+    if book.entry(rule.state, rule.event) is some(earlier) and earlier != rule.stands_for {
+      fail BadRule { at, rule, problem: :disagrees }
+    }
+
+    book.meanings.get_or_insert(rule.event, Map())[rule.state] = rule.stands_for
+  }
+
+  book
+}
+
+// What the rule for exactly this state says, or with none, the general rule.
+fn Rulebook.entry(self, state: Str?, event: Str) -> [Text]? {
+  try (try @meanings.get(event)).get(state)
+}
+
+// What an event stands for when it leaves an old state, or none if no rule applies.
+pub fn Rulebook.rule_for(self, state: Str, event: Str) -> [Text]? {
+  by_state = try @meanings.get(event)
+  by_state.get(state) else try by_state.get(none)
+}
+
+pub spec fn Rulebook.meaning(self, state: Str, event: Str) -> [Text] {
+  @rule_for(state, event) else [event]
+}
+
+// What a list of rules means, in the owner's words.
+pub spec fn meaning_by(rules: [Rule], state: Str, event: Str) -> [Text] {
+  if rules.first_where(rule => rule.event == event and rule.state == state) is some(limited) {
+    limited.stands_for
+  } else if rules.first_where(rule => rule.event == event and rule.state is none) is some(general) {
+    general.stands_for
+  } else {
+    [event]
+  }
+}
+
+pub spec fn are_valid(old_machine: Machine, new_machine: Machine, rules: [Rule]) -> Bool {
+  every at in 0..rules.size { problem_with(old_machine, new_machine, rules, at) is none }
+}
+
+pub spec fn is_first_bad_rule(
+  old_machine: Machine,
+  new_machine: Machine,
+  rules: [Rule],
+  bad: BadRule,
+) -> Bool {
+  rules.get(bad.at) == bad.rule
+    and problem_with(old_machine, new_machine, rules, bad.at) == bad.problem
+    and every at in 0..bad.at { problem_with(old_machine, new_machine, rules, at) is none }
+}
+
+// The first reason to refuse the rule at an index.
+spec fn problem_with(
+  old_machine: Machine,
+  new_machine: Machine,
+  rules: [Rule],
+  at: Int,
+) -> RuleProblem? {
+  rule = try rules.get(at)
+  if not old_machine.has_event(rule.event)
+      or (rule.state is some(state) and old_machine.next(state, rule.event) is none) {
+    return :no_such_old_event
+  }
+
+  if rule.stands_for.first_where(event => not new_machine.has_event(event)) is some(event) {
+    return :no_such_new_event(event)
+  }
+
+  if any earlier in rules[..at] { disagree(earlier, rule) } { :disagrees } else { none }
+}
+
+spec fn disagree(a: Rule, b: Rule) -> Bool {
+  a.event == b.event and a.state == b.state and a.stands_for != b.stands_for
+}
