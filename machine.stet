@@ -202,7 +202,7 @@ pub spec fn Machine.first_refuses(self, history: [Text], refusal: Refusal) -> Bo
     and @next(refusal.state, refusal.event) is none
 }
 
-proof fn refusal_is_final(machine: Machine, history: [Text], size: Int) {
+internal proof fn refusal_is_final(machine: Machine, history: [Text], size: Int) {
   require 0 <= size <= history.size
 
   claim if machine.allows(history) { machine.allows(history[..size]) }

@@ -7,7 +7,7 @@ must not panic
 must terminate
 
 import ./exploration { Exploration, history_is_visited, path_leads_there }
-import ./machine { StateId }
+import ./machine { StateId, refusal_is_final }
 import ./rules { Rulebook, are_valid, is_first_bad_rule, meaning_by }
 
 part differences, translated
@@ -53,6 +53,15 @@ fn Migration.explore(
 
 // Each event stands for itself, as it does in every Migration that `Migration.new` makes.
 pub spec fn Migration.has_no_rules(self) -> Bool { @rulebook.is_empty() }
+
+pub spec fn Migration.translation(self, history: [Text]) -> [Text] {
+  @rulebook.translation(@old_machine, history)
+}
+
+// Where replaying a history's translation leads, or none if the new machine refuses it.
+pub spec fn Migration.outcome(self, history: [Text]) -> Str? {
+  @new_machine.state_after(@translation(history))
+}
 
 // Where the cases in an old state belong.
 pub type Mapping =
@@ -232,9 +241,7 @@ BadCase is Shown {
 // Places a case by its whole history. If you know which old state the case is in, pass that too, so
 // that a history which ends somewhere else fails instead of putting the case in the wrong place.
 pub fn Migration.place(self, history: [Text], old_state: Str? = none) -> Placement fails BadCase {
-  spec reached = @old_machine.state_after(history)
-
-  claim succeeds == (reached is not none and (old_state is none or old_state == reached))
+  claim succeeds == @is_good_record(history, old_state)
   claim if succeeds {
     match result {
       :placed(state) => @new_machine.state_after(history) == state
@@ -244,14 +251,28 @@ pub fn Migration.place(self, history: [Text], old_state: Str? = none) -> Placeme
   }
 
   // A bad record is blamed for what's really wrong with it.
-  claim if fails BadCase(problem) {
-    match problem {
-      :impossible_history(refusal) => @old_machine.first_refuses(history, refusal)
-      :history_ends_elsewhere(state) => reached == state
-    }
-  }
+  claim if fails BadCase(problem) { @is_wrong_with(history, problem) }
+
+  @check_record(history, old_state)
+  :placed(@new_machine.replay(history) catch refusal { return :refused(refusal) })
+}
+
+fn Migration.check_record(self, history: [Text], old_state: Str?) fails BadCase {
+  claim succeeds == @is_good_record(history, old_state)
+  claim if fails BadCase(problem) { @is_wrong_with(history, problem) }
 
   state = @old_machine.replay(history) catch refusal { fail :impossible_history(refusal) }
   if old_state is some(recorded) and recorded != state { fail :history_ends_elsewhere(state) }
-  :placed(@new_machine.replay(history) catch refusal { return :refused(refusal) })
+}
+
+pub spec fn Migration.is_good_record(self, history: [Text], old_state: Str?) -> Bool {
+  reached = @old_machine.state_after(history)
+  reached is not none and (old_state is none or old_state == reached)
+}
+
+pub spec fn Migration.is_wrong_with(self, history: [Text], problem: BadCase) -> Bool {
+  match problem {
+    :impossible_history(refusal) => @old_machine.first_refuses(history, refusal)
+    :history_ends_elsewhere(state) => @old_machine.state_after(history) == state
+  }
 }

@@ -105,6 +105,17 @@ pub spec fn Rulebook.meaning(self, state: Str, event: Str) -> [Text] {
   @rule_for(state, event) else [event]
 }
 
+// What a history's events stand for, in order. Once the old machine has refused one, no rule
+// applies.
+pub spec fn Rulebook.translation(self, old_machine: Machine, history: [Text]) -> [Text] {
+  claim if @is_empty() { result == history }
+
+  event = history.last() else return []
+  earlier = history[..history.size - 1]
+  state = old_machine.state_after(earlier) else return @translation(old_machine, earlier) + [event]
+  @translation(old_machine, earlier) + @meaning(state, event)
+}
+
 // What a list of rules means, in the owner's words.
 pub spec fn meaning_by(rules: [Rule], state: Str, event: Str) -> [Text] {
   if rules.first_where(rule => rule.event == event and rule.state == state) is some(limited) {

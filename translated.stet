@@ -33,3 +33,98 @@ pub fn TranslatedMigration.new(
 
 pub fn TranslatedMigration.old_machine(self) -> read Machine { @migration.old_machine }
 pub fn TranslatedMigration.new_machine(self) -> read Machine { @migration.new_machine }
+
+// Returns the new events that a history stands for, whether or not the new machine allows them. It
+// checks the case's record as `place` does.
+pub fn TranslatedMigration.translate(self, history: [Text], old_state: Str? = none) -> List<Text>
+    fails BadCase {
+  claim succeeds == @migration.is_good_record(history, old_state)
+  claim if succeeds { result == @migration.translation(history) }
+  claim if fails BadCase(problem) { @migration.is_wrong_with(history, problem) }
+
+  @migration.check_record(history, old_state)
+  old_machine = @migration.old_machine
+  var translation = List<Text>(), old_id: StateId = 0
+  for at, event in history {
+    invariant old_machine.id_after(history[..at]) == old_id
+    invariant translation == @migration.translation(history[..at])
+
+    proof refusal_is_final(old_machine, history, at + 1)
+    translation.extend(
+      @migration.rulebook.rule_for(old_machine.names[old_id], event) else history[at..at + 1]
+    )
+    old_id = old_machine.moves[old_id][event]
+  }
+
+  translation
+}
+
+pub type TranslatedPlacement = placed(Text) | refused(TranslatedRefusal)
+
+// The old event at index `at` of a history stands for a new event that a new state refused.
+pub data TranslatedRefusal { at: Size, old_event: Text, new_state: Text, new_event: Text }
+
+TranslatedRefusal is Shown {
+  fn text(self) -> Text {
+    needs = if @new_event == @old_event { "" } else { " needs \"{@new_event}\", which" }
+    "\"{@old_event}\" (event {@at + 1}){needs} isn't allowed in \"{@new_state}\""
+  }
+}
+
+// Places a case by its whole history, in old events. As for a Migration, pass its old state if you
+// know it.
+pub fn TranslatedMigration.place(
+  self,
+  history: [Text],
+  old_state: Str? = none,
+) -> TranslatedPlacement fails BadCase {
+  claim succeeds == @migration.is_good_record(history, old_state)
+  claim if succeeds {
+    match result {
+      :placed(state) => @migration.outcome(history) == state
+      :refused(refusal) =>
+        @migration.outcome(history) is none and @migration.first_refuses(history, refusal)
+    }
+  }
+
+  claim if fails BadCase(problem) { @migration.is_wrong_with(history, problem) }
+
+  @migration.check_record(history, old_state)
+  old_machine = @migration.old_machine
+  new_machine = @migration.new_machine
+  var old_id: StateId = 0, new_id: StateId = 0
+  for at, old_event in history {
+    invariant old_machine.id_after(history[..at]) == old_id
+    invariant new_machine.id_after(@migration.translation(history[..at])) == new_id
+
+    proof refusal_is_final(old_machine, history, at + 1)
+    meaning =
+      @migration.rulebook.rule_for(old_machine.names[old_id], old_event) else history[at..at + 1]
+    for done, new_event in meaning {
+      invariant new_machine.id_after(@migration.translation(history[..at]) + meaning[..done])
+        == new_id
+
+      new_id = new_machine.moves[new_id].get(new_event) else {
+        new_state = new_machine.names[new_id]
+        return :refused(TranslatedRefusal { at, old_event, new_state, new_event })
+      }
+    }
+
+    old_id = old_machine.moves[old_id][old_event]
+  }
+
+  :placed(new_machine.names[new_id])
+}
+
+// The new machine allows the history's translation up to the refusal's new event, which is among
+// those that its old event stands for.
+pub spec fn Migration.first_refuses(self, history: [Text], refusal: TranslatedRefusal) -> Bool {
+  if history.get(refusal.at) != refusal.old_event { return false }
+  earlier = history[..refusal.at]
+  old_state = @old_machine.state_after(earlier) else return false
+  meaning = @rulebook.meaning(old_state, refusal.old_event)
+  @new_machine.next(refusal.new_state, refusal.new_event) is none and any done, event in meaning {
+    event == refusal.new_event
+      and @new_machine.state_after(@translation(earlier) + meaning[..done]) == refusal.new_state
+  }
+}

@@ -1,5 +1,5 @@
 // Machines that several test files use.
-import migrate { Machine, Migration, Rule, Transition }
+import migrate { Machine, Migration, Rule, Transition, TranslatedMigration }
 
 // Builds a machine from transitions such as "a go b, b stop a". It starts in the first state named.
 pub fn machine_of(text: Str) -> Machine {
@@ -51,4 +51,42 @@ pub fn with_legal() -> Machine {
       + "manager reject closed, finance clear paid, finance reject closed, legal sign finance, "
       + "legal veto closed"
   )
+}
+
+pub fn renamed_submit() -> TranslatedMigration {
+  revised = machine_of(
+    "draft send triage, triage accept manager, triage withdraw closed, manager approve finance, "
+      + "manager reject closed, finance clear paid, finance reject closed"
+  )
+
+  TranslatedMigration(purchases(), revised, rules_of("submit: send"))
+}
+
+pub fn dropped_triage() -> TranslatedMigration {
+  revised = machine_of(
+    "draft submit manager, manager withdraw closed, manager approve finance, "
+      + "manager reject closed, finance clear paid, finance reject closed"
+  )
+
+  TranslatedMigration(purchases(), revised, rules_of("accept:"))
+}
+
+pub fn inserted_legal(rules: Str) -> TranslatedMigration {
+  TranslatedMigration(purchases(), with_legal(), rules_of(rules))
+}
+
+pub fn merged_sizes() -> TranslatedMigration {
+  TranslatedMigration(
+    machine_of("draft small quick, draft large full, quick approve paid, full audit quick"),
+    machine_of("open submit review, review approve paid, review audit review"),
+    rules_of("small: submit, large: submit"),
+  )
+}
+
+// Two events swap their names, with an exception. There are six orders to list the rules in.
+pub fn swapped(order: Size) -> TranslatedMigration {
+  var rules = rules_of("x: y, y: x, x in c:")
+  rules.swap(0, order % 3)
+  rules.swap(1, 1 + order / 3)
+  TranslatedMigration(machine_of("a x b, b y c, c x c"), machine_of("a y b, b x c"), rules)
 }
