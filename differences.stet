@@ -148,7 +148,7 @@ fn Migration.describe(self, allowed_by: Version, parting: Parting) -> Difference
 
   claim @describes(result, parting) and @is_real(allowed_by, result)
 
-  proof path_leads_there(@exploration, @old_machine, @new_machine, parting.index)
+  proof path_leads_there(@exploration, @old_machine, @new_machine, @rulebook, parting.index)
   visit = @exploration.visits[parting.index]
   Difference {
     events: @exploration.history(parting.index) + [parting.event],
@@ -209,7 +209,8 @@ spec fn parting_of(migration: Migration, allowed_by: Version, difference: Differ
 
   history = difference.events[..difference.events.size - 1]
   proof history_is_visited(
-    migration.exploration, migration.old_machine, migration.new_machine, history,
+    migration.exploration, migration.old_machine, migration.new_machine, migration.rulebook,
+    history,
   )
   index = migration.exploration.landings[
     migration.old_machine.ids[difference.old_state]

@@ -1,14 +1,16 @@
-// Runs two machines side by side, breadth first, over every history that the old one allows.
+// Runs two machines side by side, breadth first, over every history that the old one allows. The
+// new one is given each history's translation.
 //
 // It carries on after the new machine has refused an event, since the old states beyond that point
 // can still hold cases, and other histories may reach them without being refused.
 
-import ./machine { Machine, StateId }
+import ./machine { Machine, StateId, replay_continues }
+import ./rules { Rulebook }
 
 // A pair of states that some history leads to, and the last step of a shortest such history.
 pub data Visit {
   old_id: StateId,
-  new_id: StateId?,  // This is none if the new machine refuses the history.
+  new_id: StateId?,  // This is none if the new machine refuses the history's translation.
   depth: Size,
   parent: Size,  // The first visit has no last step, so its parent and event mean nothing.
   event: Text,
@@ -23,8 +25,12 @@ pub type Exploration {
   // Each old state's pairs are in the order in which they were visited.
   claim every paired in @landings { are_in_visit_order(paired, @visits.size) }
 
-pub fn Exploration.new(old_machine: Machine, new_machine: Machine) -> Exploration {
-  claim result.covers(old_machine, new_machine)
+pub fn Exploration.new(
+  old_machine: Machine,
+  new_machine: Machine,
+  rulebook: Rulebook,
+) -> Exploration {
+  claim result.covers(old_machine, new_machine, rulebook)
 
   var found = Exploration { visits: [], landings: List.filled(old_machine.names.size, Map()) }
   found.record(Visit { old_id: 0, new_id: 0, depth: 0, parent: 0, event: "" })
@@ -35,18 +41,18 @@ pub fn Exploration.new(old_machine: Machine, new_machine: Machine) -> Exploratio
     decreases pair_count(old_machine, new_machine) - at
 
     // What's been found is right, and only the queue is left to expand.
-    invariant found.is_sound(old_machine, new_machine)
+    invariant found.is_sound(old_machine, new_machine, rulebook)
       and found.is_indexed()
       and found.is_nearest_first()
-    invariant every i in 0..at { found.is_expanded(old_machine, new_machine, i) }
+    invariant every i in 0..at { found.is_expanded(old_machine, new_machine, rulebook, i) }
 
     // The queue spans at most two depths, which is why the first way to a pair is a shortest one.
     invariant if at < found.visits.size {
       every visit in found.visits { visit.depth <= found.visits[at].depth + 1 }
     }
 
-    proof no_pair_is_visited_twice(found, old_machine, new_machine)
-    found.expand(old_machine, new_machine, at)
+    proof no_pair_is_visited_twice(found, old_machine, new_machine, rulebook)
+    found.expand(old_machine, new_machine, rulebook, at)
     at += 1
   }
 
@@ -54,26 +60,37 @@ pub fn Exploration.new(old_machine: Machine, new_machine: Machine) -> Exploratio
 }
 
 // Records the pairs that are one event beyond a visit, unless they've been seen already.
-fn Exploration.expand(edit self, old_machine: Machine, new_machine: Machine, parent: Size) {
+fn Exploration.expand(
+  edit self,
+  old_machine: Machine,
+  new_machine: Machine,
+  rulebook: Rulebook,
+  parent: Size,
+) {
   proved require parent < @visits.size
-  proved require @is_sound(old_machine, new_machine) and @is_indexed() and @is_nearest_first()
+  proved require @is_sound(old_machine, new_machine, rulebook)
+    and @is_indexed()
+    and @is_nearest_first()
   proved require every visit in @visits { visit.depth <= @visits[parent].depth + 1 }
 
-  claim @is_sound(old_machine, new_machine) and @is_indexed() and @is_nearest_first()
+  claim @is_sound(old_machine, new_machine, rulebook) and @is_indexed() and @is_nearest_first()
   claim (old @visits).is_prefix_of(@visits)
   claim every visit in @visits { visit.depth <= @visits[parent].depth + 1 }
-  claim @is_expanded(old_machine, new_machine, parent)
+  claim @is_expanded(old_machine, new_machine, rulebook, parent)
 
   from_old = @visits[parent].old_id
   from_new = @visits[parent].new_id
+  old_state = old_machine.names[from_old]
   proof depth_is_at_most_index(self, parent)
   depth = @visits[parent].depth + 1
   for event, old_id in old_machine.moves[from_old] {
-    invariant @is_sound(old_machine, new_machine) and @is_indexed() and @is_nearest_first()
+    invariant @is_sound(old_machine, new_machine, rulebook)
+      and @is_indexed()
+      and @is_nearest_first()
     invariant (old @visits).is_prefix_of(@visits)
     invariant every visit in @visits { visit.depth <= depth }
 
-    new_id = new_machine.step(from_new, event)
+    new_id = rulebook.step(new_machine, from_new, old_state, event)
     if not @landings[old_id].has(new_id) { @record(Visit { old_id, new_id, depth, parent, event }) }
   }
 }
@@ -105,11 +122,16 @@ pub fn Exploration.history(self, index: Size) -> List<Text> {
 }
 
 // The search is finished, and is right about these two machines.
-pub spec fn Exploration.covers(self, old_machine: Machine, new_machine: Machine) -> Bool {
-  @is_sound(old_machine, new_machine)
+pub spec fn Exploration.covers(
+  self,
+  old_machine: Machine,
+  new_machine: Machine,
+  rulebook: Rulebook,
+) -> Bool {
+  @is_sound(old_machine, new_machine, rulebook)
     and @is_indexed()
     and @is_nearest_first()
-    and every i in 0..@visits.size { @is_expanded(old_machine, new_machine, i) }
+    and every i in 0..@visits.size { @is_expanded(old_machine, new_machine, rulebook, i) }
 }
 
 // Each visit is one event beyond an earlier one.
@@ -120,7 +142,12 @@ pub spec fn Exploration.is_tree(self) -> Bool {
 }
 
 // The tree starts where the machines do, and both machines agree with each of its steps.
-spec fn Exploration.is_sound(self, old_machine: Machine, new_machine: Machine) -> Bool {
+spec fn Exploration.is_sound(
+  self,
+  old_machine: Machine,
+  new_machine: Machine,
+  rulebook: Rulebook,
+) -> Bool {
   @is_tree()
     and @landings.size == old_machine.names.size
     and @visits[0].old_id == 0
@@ -130,9 +157,26 @@ spec fn Exploration.is_sound(self, old_machine: Machine, new_machine: Machine) -
     })
     and every i in 1..@visits.size {
       old_machine.step(@visits[@visits[i].parent].old_id, @visits[i].event) == @visits[i].old_id
-        and new_machine.step(@visits[@visits[i].parent].new_id, @visits[i].event)
-          == @visits[i].new_id
+        and @visits[@visits[i].parent].new_id_after(
+          old_machine,
+          new_machine,
+          rulebook,
+          @visits[i].event,
+        ) == @visits[i].new_id
     }
+}
+
+// Where the new machine goes from a visit, on what an old event stands for there.
+pub spec fn Visit.new_id_after(
+  self,
+  old_machine: Machine,
+  new_machine: Machine,
+  rulebook: Rulebook,
+  event: Str,
+) -> StateId? {
+  require @old_id < old_machine.names.size and (@new_id else 0) < new_machine.names.size
+
+  new_machine.id_from(@new_id, rulebook.meaning(old_machine.names[@old_id], event))
 }
 
 // `landings` lists every visit, and nothing else.
@@ -165,12 +209,16 @@ spec fn Exploration.is_expanded(
   self,
   old_machine: Machine,
   new_machine: Machine,
+  rulebook: Rulebook,
   index: Int,
 ) -> Bool {
-  require 0 <= index < @visits.size and @is_sound(old_machine, new_machine) and @is_indexed()
+  require 0 <= index < @visits.size
+    and @is_sound(old_machine, new_machine, rulebook)
+    and @is_indexed()
 
   every event, target in old_machine.moves[@visits[index].old_id] {
-    @landings[target].get(new_machine.step(@visits[index].new_id, event)) is some(next)
+    @landings[target].get(@visits[index].new_id_after(old_machine, new_machine, rulebook, event))
+        is some(next)
       and @visits[next].depth <= @visits[index].depth + 1
   }
 }
@@ -188,17 +236,19 @@ pub proof fn path_leads_there(
   found: Exploration,
   old_machine: Machine,
   new_machine: Machine,
+  rulebook: Rulebook,
   index: Int,
 ) {
-  require found.covers(old_machine, new_machine), 0 <= index < found.visits.size
+  require found.covers(old_machine, new_machine, rulebook), 0 <= index < found.visits.size
   decreases index
 
   claim old_machine.id_after(found.path(index)) == found.visits[index].old_id
-  claim new_machine.id_after(found.path(index)) == found.visits[index].new_id
+  claim new_machine.id_after(rulebook.translation(old_machine, found.path(index)))
+    == found.visits[index].new_id
   claim found.path(index).size == found.visits[index].depth <= index
 
   if index > 0 {
-    path_leads_there(found, old_machine, new_machine, found.visits[index].parent)
+    path_leads_there(found, old_machine, new_machine, rulebook, found.visits[index].parent)
   }
 }
 
@@ -207,17 +257,19 @@ pub proof fn history_is_visited(
   found: Exploration,
   old_machine: Machine,
   new_machine: Machine,
+  rulebook: Rulebook,
   history: [Text],
 ) {
-  require found.covers(old_machine, new_machine)
+  require found.covers(old_machine, new_machine, rulebook)
 
   claim if old_machine.id_after(history) is some(old_id) {
-    found.landings[old_id].get(new_machine.id_after(history)) is some(index)
+    found.landings[old_id].get(new_machine.id_after(rulebook.translation(old_machine, history)))
+        is some(index)
       and found.visits[index].depth <= history.size
   }
 
   if history.size > 0 {
-    history_is_visited(found, old_machine, new_machine, history[..history.size - 1])
+    history_is_visited(found, old_machine, new_machine, rulebook, history[..history.size - 1])
   }
 }
 
@@ -235,8 +287,13 @@ spec fn pair_count(old_machine: Machine, new_machine: Machine) -> Int {
   old_machine.names.size * (new_machine.names.size + 1)
 }
 
-proof fn no_pair_is_visited_twice(found: Exploration, old_machine: Machine, new_machine: Machine) {
-  require found.is_sound(old_machine, new_machine), found.is_indexed()
+proof fn no_pair_is_visited_twice(
+  found: Exploration,
+  old_machine: Machine,
+  new_machine: Machine,
+  rulebook: Rulebook,
+) {
+  require found.is_sound(old_machine, new_machine, rulebook), found.is_indexed()
 
   claim found.visits.size <= pair_count(old_machine, new_machine)
 

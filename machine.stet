@@ -157,6 +157,22 @@ internal fn Machine.step(self, id: StateId?, event: Str) -> StateId? {
   try @moves[try id].get(event)
 }
 
+// Takes a step for each event in turn.
+internal fn Machine.follow(self, id: StateId?, events: [Text]) -> StateId? {
+  require (id else 0) < @names.size
+
+  claim result == @id_from(id, events)
+
+  var reached = id
+  for at, event in events {
+    invariant reached == @id_from(id, events[..at])
+
+    reached = @step(reached, event)
+  }
+
+  reached
+}
+
 internal fn Machine.name_of(self, id: StateId?) -> Str? {
   require (id else 0) < @names.size
 
@@ -191,6 +207,22 @@ internal spec fn Machine.id_after(self, history: [Text]) -> StateId? {
 
   event = history.last() else return 0
   @step(@id_after(history[..history.size - 1]), event)
+}
+
+internal spec fn Machine.id_from(self, id: StateId?, events: [Text]) -> StateId? {
+  require (id else 0) < @names.size
+
+  claim (result else 0) < @names.size
+  claim if id is none { result is none }
+
+  event = events.last() else return id
+  @step(@id_from(id, events[..events.size - 1]), event)
+}
+
+internal proof fn replay_continues(machine: Machine, history: [Text], more: [Text]) {
+  claim machine.id_after(history + more) == machine.id_from(machine.id_after(history), more)
+
+  if more.size > 0 { replay_continues(machine, history, more[..more.size - 1]) }
 }
 
 pub spec fn Machine.allows(self, history: [Text]) -> Bool { @state_after(history) is not none }

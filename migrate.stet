@@ -27,7 +27,7 @@ pub type Migration {
   internal readonly rulebook: Rulebook,
   exploration: Exploration,
 }
-  claim @exploration.covers(@old_machine, @new_machine)
+  claim @exploration.covers(@old_machine, @new_machine, @rulebook)
 
 // Explores the two machines together, once. Every question after that is answered from the result.
 pub fn Migration.new(take old_machine: Machine, take new_machine: Machine) -> Migration {
@@ -47,7 +47,7 @@ fn Migration.explore(
   claim identical(result.new_machine, old new_machine)
   claim identical(result.rulebook, old rulebook)
 
-  exploration = Exploration(old_machine, new_machine)
+  exploration = Exploration(old_machine, new_machine, rulebook)
   Migration { old_machine, new_machine, rulebook, exploration }
 }
 
@@ -85,9 +85,7 @@ pub fn Migration.mapping(self, old_state: Str) -> Mapping fails UnknownState {
   // However a case got here, the answer covers it. For :one, that means every history agrees.
   claim if succeeds {
     every history: List<Text> {
-      if @old_machine.state_after(history) == old_state {
-        result.includes(@new_machine.state_after(history))
-      }
+      if @old_machine.state_after(history) == old_state { result.includes(@outcome(history)) }
     }
   }
 
@@ -124,16 +122,14 @@ fn Migration.outcomes(self, old_id: StateId) -> List<Text?> {
   claim @are_nearest_first(old_state, result)
   claim every outcome in result { @can_lead_to(old_state, outcome) }
   claim every history: List<Text> {
-    if @old_machine.state_after(history) == old_state {
-      result.has(@new_machine.state_after(history))
-    }
+    if @old_machine.state_after(history) == old_state { result.has(@outcome(history)) }
   } by {
-    history_is_visited(@exploration, @old_machine, @new_machine, history)
+    history_is_visited(@exploration, @old_machine, @new_machine, @rulebook, history)
   }
 
   var outcomes = List<Text?>()
   for new_id, index in @exploration.landings[old_id] {
-    proof path_leads_there(@exploration, @old_machine, @new_machine, index)
+    proof path_leads_there(@exploration, @old_machine, @new_machine, @rulebook, index)
     prove @leads_to(@exploration.path(index), old_state, @new_machine.name_of(new_id))
     prove @can_lead_to(old_state, @new_machine.name_of(new_id))
     outcomes.push(@new_machine.name_of(new_id))
@@ -152,8 +148,8 @@ fn Migration.outcomes(self, old_id: StateId) -> List<Text?> {
       }
     }
   } by {
-    history_is_visited(@exploration, @old_machine, @new_machine, history)
-    path_leads_there(@exploration, @old_machine, @new_machine, paired[i].value)
+    history_is_visited(@exploration, @old_machine, @new_machine, @rulebook, history)
+    path_leads_there(@exploration, @old_machine, @new_machine, @rulebook, paired[i].value)
     prove @leads_to(@exploration.path(paired[i].value), old_state, outcomes[i])
   }
 
@@ -169,18 +165,18 @@ pub fn Migration.example_history(self, old_state: Str, new_state: Str?) -> List<
       result is some(found) and found.size <= history.size
     }
   } by {
-    history_is_visited(@exploration, @old_machine, @new_machine, history)
+    history_is_visited(@exploration, @old_machine, @new_machine, @rulebook, history)
   }
 
   old_id = try @old_machine.ids.get(old_state)
   new_id: StateId? = if new_state is some(name) { try @new_machine.ids.get(name) } else { none }
   index = try @exploration.landings[old_id].get(new_id)
-  proof path_leads_there(@exploration, @old_machine, @new_machine, index)
+  proof path_leads_there(@exploration, @old_machine, @new_machine, @rulebook, index)
   @exploration.history(index)
 }
 
 pub spec fn Migration.leads_to(self, history: [Text], old_state: Str, new_state: Str?) -> Bool {
-  @old_machine.state_after(history) == old_state and @new_machine.state_after(history) == new_state
+  @old_machine.state_after(history) == old_state and @outcome(history) == new_state
 }
 
 spec fn Migration.can_lead_to(self, old_state: Str, new_state: Str?) -> Bool {

@@ -1,6 +1,6 @@
 // Rules that say what an old machine's events mean in a new one.
 
-import ./machine { Machine }
+import ./machine { Machine, StateId }
 
 // An old event stands for these new events, in order. With a state, that's only so when the event
 // leaves that old state, and there it wins over a rule that has none.
@@ -103,6 +103,22 @@ pub fn Rulebook.rule_for(self, state: Str, event: Str) -> [Text]? {
 
 pub spec fn Rulebook.meaning(self, state: Str, event: Str) -> [Text] {
   @rule_for(state, event) else [event]
+}
+
+// Where the new machine goes when an event leaves an old state, or none if it refuses on the way.
+pub fn Rulebook.step(
+  self,
+  new_machine: Machine,
+  new_id: StateId?,
+  old_state: Str,
+  event: Str,
+) -> StateId? {
+  require (new_id else 0) < new_machine.names.size
+
+  claim result == new_machine.id_from(new_id, @meaning(old_state, event))
+
+  meaning = @rule_for(old_state, event) else return new_machine.step(new_id, event)
+  new_machine.follow(new_id, meaning)
 }
 
 // What a history's events stand for, in order. Once the old machine has refused one, no rule

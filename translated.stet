@@ -34,6 +34,17 @@ pub fn TranslatedMigration.new(
 pub fn TranslatedMigration.old_machine(self) -> read Machine { @migration.old_machine }
 pub fn TranslatedMigration.new_machine(self) -> read Machine { @migration.new_machine }
 
+// Says where an old state's cases belong, judging by the translation of every history that can
+// reach it.
+pub fn TranslatedMigration.mapping(self, old_state: Str) -> Mapping fails UnknownState {
+  @migration.mapping(old_state)
+}
+
+// As for a Migration. The history is in old events, and none has fewer of those.
+pub fn TranslatedMigration.example_history(self, old_state: Str, new_state: Str?) -> List<Text>? {
+  @migration.example_history(old_state, new_state)
+}
+
 // Returns the new events that a history stands for, whether or not the new machine allows them. It
 // checks the case's record as `place` does.
 pub fn TranslatedMigration.translate(self, history: [Text], old_state: Str? = none) -> List<Text>
