@@ -10,7 +10,7 @@ import ./exploration { Exploration, history_is_visited, path_leads_there }
 import ./machine { StateId, refusal_is_final }
 import ./rules { Rulebook, are_valid, is_first_bad_rule, meaning_by }
 
-part differences, translated
+part differences, futures, translated
 
 pub type Machine = machine.Machine
 pub type Transition = machine.Transition
@@ -26,8 +26,10 @@ pub type Migration {
   // It's empty, except in the Migration that a TranslatedMigration keeps to itself.
   internal readonly rulebook: Rulebook,
   exploration: Exploration,
+  openers: Openers,
 }
   claim @exploration.covers(@old_machine, @new_machine, @rulebook)
+  claim lists_openers(@openers, @old_machine, @rulebook)
 
 // Explores the two machines together, once. Every question after that is answered from the result.
 pub fn Migration.new(take old_machine: Machine, take new_machine: Machine) -> Migration {
@@ -48,7 +50,8 @@ fn Migration.explore(
   claim identical(result.rulebook, old rulebook)
 
   exploration = Exploration(old_machine, new_machine, rulebook)
-  Migration { old_machine, new_machine, rulebook, exploration }
+  openers = find_openers(old_machine, rulebook)
+  Migration { old_machine, new_machine, rulebook, exploration, openers }
 }
 
 // Each event stands for itself, as it does in every Migration that `Migration.new` makes.
