@@ -1,4 +1,4 @@
-// Finds the sequences of events that one machine allows and the other refuses.
+// Finds where the machines part ways: what only the old one allows, and what only the new one does.
 
 part of migrate
 
@@ -12,21 +12,28 @@ pub data Difference { events: List<Text>, old_state: Text, new_state: Text }
 // for each old state, new state and event at which they part ways. A `limit` keeps just the first
 // few.
 pub fn Migration.differences(self, allowed_by: Version, limit: Size? = none) -> List<Difference> {
-  claim every difference in result { @is_real(allowed_by, difference) }
-  claim every j in 0..result.size {
-    every i in 0..j { result[i].events.size <= result[j].events.size }
+  claim if @has_no_rules() {
+    every difference in result { @is_real(allowed_by, difference) }
+  }
+
+  claim if @has_no_rules() {
+    every j in 0..result.size {
+      every i in 0..j { result[i].events.size <= result[j].events.size }
+    }
   }
 
   // No place is listed twice, so a limit isn't spent on repeats.
-  claim every j in 0..result.size {
-    every i in 0..j { not at_same_place(result[i], result[j]) }
+  claim if @has_no_rules() {
+    every j in 0..result.size {
+      every i in 0..j { not at_same_place(result[i], result[j]) }
+    }
   }
 
   claim if limit is some(most) { result.size <= most }
 
   // Wherever the machines part ways, the list has a way there that's no longer, unless it's full.
   claim every other: Difference {
-    if @is_real(allowed_by, other) {
+    if @has_no_rules() and @is_real(allowed_by, other) {
       (any listed in result { stands_for(listed, other) })
         or (limit == result.size
           and every listed in result { listed.events.size <= other.events.size })
@@ -35,35 +42,20 @@ pub fn Migration.differences(self, allowed_by: Version, limit: Size? = none) -> 
 
   // No sequence at all tells the machines apart sooner than the first.
   claim every events: List<Text> {
-    if @only_allows(allowed_by, events) and limit != 0 {
+    if @has_no_rules() and @only_allows(allowed_by, events) and limit != 0 {
       result.size > 0 and result[0].events.size <= events.size
     }
   } by {
-    if @only_allows(allowed_by, events) {
+    if @has_no_rules() and @only_allows(allowed_by, events) {
       prove @is_real(allowed_by, difference_within(self, allowed_by, events))
     }
   }
 
-  partings = @partings(allowed_by, limit)
+  changes = @changes(allowed_by, limit)
   var found = List<Difference>()
-  for at, parting in partings {
-    invariant found.size == at
-    invariant every i in 0..at {
-      @describes(found[i], partings[i]) and @is_real(allowed_by, found[i])
-    }
-
-    found.push(@describe(allowed_by, parting))
-  }
-
-  prove every other: Difference {
-    if @is_real(allowed_by, other) {
-      (any listed in found { stands_for(listed, other) })
-        or (limit == found.size
-          and every listed in found { listed.events.size <= other.events.size })
-    }
-  } by {
-    parting = parting_of(self, allowed_by, other)
-    if partings.find(parting) is some(at) and at < found.size { prove stands_for(found[at], other) }
+  for change in take changes {
+    TranslatedDifference { history, step, old_state, new_state } = take change
+    found.push(Difference { events: history + step, old_state, new_state })
   }
 
   found
@@ -71,15 +63,67 @@ pub fn Migration.differences(self, allowed_by: Version, limit: Size? = none) -> 
 
 // Whether the two machines allow exactly the same sequences of events.
 pub fn Migration.has_same_behavior(self) -> Bool {
-  claim result
-    == every events: List<Text> { @old_machine.allows(events) == @new_machine.allows(events) }
+  claim if @has_no_rules() {
+    result
+      == every events: List<Text> { @old_machine.allows(events) == @new_machine.allows(events) }
+  }
 
-  @differences(:old_machine, limit: 1).is_empty()
-    and @differences(:new_machine, limit: 1).is_empty()
+  claim result == every allowed_by: Version, change: TranslatedDifference {
+    not @is_change(allowed_by, change)
+  }
+
+  @changes(:old_machine, limit: 1).is_empty() and @changes(:new_machine, limit: 1).is_empty()
 }
 
-// An event that only one machine allows, at the visit with this index.
-data Parting { index: Size, event: Text }
+// The history is in old events, and leads to the two states. What only the old machine allows is a
+// loss, whose step is one old event. What only the new one allows is a gain, whose step is a run of
+// new events.
+pub data TranslatedDifference {
+  history: List<Text>,
+  step: List<Text>,
+  old_state: Text,
+  new_state: Text,
+}
+
+// Lists the losses or the gains, shortest history first.
+fn Migration.changes(self, allowed_by: Version, limit: Size?) -> List<TranslatedDifference> {
+  claim every change in result { @is_change(allowed_by, change) }
+  claim every j in 0..result.size {
+    every i in 0..j {
+      result[i].history.size <= result[j].history.size and not result[i].has_place_of(result[j])
+    }
+  }
+
+  claim if limit is some(most) { result.size <= most }
+
+  // Each loss or gain is listed, by a history that's no longer, unless the list is full.
+  claim every other: TranslatedDifference {
+    if @is_change(allowed_by, other) { accounts_for(result, limit, other) }
+  }
+
+  partings = @partings(allowed_by, limit)
+  var found = List<TranslatedDifference>()
+  for at, parting in partings {
+    invariant found.size == at
+    invariant every i in 0..at {
+      @describes(found[i], partings[i]) and @is_change(allowed_by, found[i])
+    }
+
+    found.push(@describe(allowed_by, parting))
+  }
+
+  prove every other: TranslatedDifference {
+    if @is_change(allowed_by, other) { accounts_for(found, limit, other) }
+  } by {
+    parting = parting_of(self, allowed_by, other)
+    if partings.find(parting) is some(at) and at < found.size { prove found[at].stands_for(other) }
+  }
+
+  found
+}
+
+// A step that only one machine allows, at the visit with this index.
+data Parting { index: Size, step: List<Text> }
 
 // Lists them nearest first. It stops looking at the limit, since every pair of states can have one
 // for every event.
@@ -112,14 +156,8 @@ fn Migration.partings(self, allowed_by: Version, limit: Size?) -> List<Parting> 
     }
 
     new_id = visit.new_id else continue
-    old_exits = @old_machine.moves[visit.old_id]
-    new_exits = @new_machine.moves[new_id]
-    events = match allowed_by {
-      :old_machine => events_missing_from(new_exits, old_exits)
-      :new_machine => events_missing_from(old_exits, new_exits)
-    }
-
-    found.append(events.map(event => Parting { index, event }))
+    steps = @steps(allowed_by, visit.old_id, new_id)
+    for step in take steps { found.push(Parting { index, step }) }
     if limit is some(most) and found.size >= most {
       found.truncate(most)
       break
@@ -129,33 +167,52 @@ fn Migration.partings(self, allowed_by: Version, limit: Size?) -> List<Parting> 
   found
 }
 
-fn events_missing_from(refuser: Map<Text, StateId>, allower: Map<Text, StateId>) -> List<Text> {
-  claim are_distinct(result)
-  claim every event: Text {
-    result.has(event) == (allower.has(event) and not refuser.has(event))
-  }
-
-  var events = List<Text>()
-  for event, _ in allower {
-    if not refuser.has(event) { events.push(event) }
-  }
-
-  events
-}
-
-fn Migration.describe(self, allowed_by: Version, parting: Parting) -> Difference {
+fn Migration.describe(self, allowed_by: Version, parting: Parting) -> TranslatedDifference {
   proved require @parts_at(allowed_by, parting)
 
-  claim @describes(result, parting) and @is_real(allowed_by, result)
+  claim @describes(result, parting) and @is_change(allowed_by, result)
 
   proof path_leads_there(@exploration, @old_machine, @new_machine, @rulebook, parting.index)
   visit = @exploration.visits[parting.index]
-  Difference {
-    events: @exploration.history(parting.index) + [parting.event],
+  TranslatedDifference {
+    history: @exploration.history(parting.index),
+    step: parting.step,
     old_state: @old_machine.names[visit.old_id],
     new_state: @new_machine.name_of(visit.new_id)
       else panic("machines part ways only while both are running"),
   }
+}
+
+// What it takes to be a loss or a gain.
+pub spec fn Migration.is_change(self, allowed_by: Version, change: TranslatedDifference) -> Bool {
+  history = change.history
+  step = change.step
+  @leads_to(history, change.old_state, change.new_state) and match allowed_by {
+    :old_machine =>
+      step.size == 1 and @old_machine.allows(history + step) and @outcome(history + step) is none
+    :new_machine => step.size > 0
+      and @is_lead_in(change.old_state, step[..step.size - 1])
+      and @new_machine.allows(@translation(history) + step)
+      and not @could_begin(change.old_state, step)
+  }
+}
+
+pub spec fn accounts_for(
+  changes: [TranslatedDifference],
+  limit: Size?,
+  other: TranslatedDifference,
+) -> Bool {
+  (any listed in changes { listed.stands_for(other) })
+    or (limit == changes.size
+      and every listed in changes { listed.history.size <= other.history.size })
+}
+
+pub spec fn TranslatedDifference.stands_for(self, other: TranslatedDifference) -> Bool {
+  @has_place_of(other) and @history.size <= other.history.size
+}
+
+pub spec fn TranslatedDifference.has_place_of(self, other: TranslatedDifference) -> Bool {
+  @old_state == other.old_state and @new_state == other.new_state and @step == other.step
 }
 
 pub spec fn Migration.only_allows(self, version: Version, events: [Text]) -> Bool {
@@ -183,39 +240,41 @@ pub spec fn at_same_place(a: Difference, b: Difference) -> Bool {
 
 spec fn Migration.parts_at(self, allowed_by: Version, parting: Parting) -> Bool {
   visit = @exploration.visits.get(parting.index) else return false
-  in_old = @old_machine.step(visit.old_id, parting.event) is not none
-  in_new = @new_machine.step(visit.new_id, parting.event) is not none
-  visit.new_id is not none and in_old != in_new and in_old == (allowed_by == :old_machine)
+  visit.new_id is some(new_id) and @is_step(allowed_by, visit.old_id, new_id, parting.step)
 }
 
-spec fn Migration.describes(self, difference: Difference, parting: Parting) -> Bool {
+spec fn Migration.describes(self, change: TranslatedDifference, parting: Parting) -> Bool {
   visit = @exploration.visits.get(parting.index) else return false
-  @old_machine.name_of(visit.old_id) == difference.old_state
-    and @new_machine.name_of(visit.new_id) == difference.new_state
-    and difference.events.last() == parting.event
-    and difference.events.size == visit.depth + 1
+  @old_machine.name_of(visit.old_id) == change.old_state
+    and @new_machine.name_of(visit.new_id) == change.new_state
+    and change.step == parting.step
+    and change.history.size == visit.depth
 }
 
-// Finds the parting that a real difference ends at.
-spec fn parting_of(migration: Migration, allowed_by: Version, difference: Difference) -> Parting {
-  require migration.is_real(allowed_by, difference)
+// Finds the parting that a real loss or gain ends at.
+spec fn parting_of(
+  migration: Migration,
+  allowed_by: Version,
+  change: TranslatedDifference,
+) -> Parting {
+  require migration.is_change(allowed_by, change)
 
-  claim migration.parts_at(allowed_by, result) and difference.events.last() == result.event
-  claim migration.exploration.visits[result.index].depth < difference.events.size
+  claim migration.parts_at(allowed_by, result) and change.step == result.step
+  claim migration.exploration.visits[result.index].depth <= change.history.size
   claim migration.old_machine.name_of(migration.exploration.visits[result.index].old_id)
-    == difference.old_state
+    == change.old_state
   claim migration.new_machine.name_of(migration.exploration.visits[result.index].new_id)
-    == difference.new_state
+    == change.new_state
 
-  history = difference.events[..difference.events.size - 1]
   proof history_is_visited(
     migration.exploration, migration.old_machine, migration.new_machine, migration.rulebook,
-    history,
+    change.history,
   )
-  index = migration.exploration.landings[
-    migration.old_machine.ids[difference.old_state]
-  ][migration.new_machine.id_after(history)]
-  Parting { index, event: difference.events[history.size] }
+
+  index = migration.exploration.landings[migration.old_machine.ids[change.old_state]][
+    migration.new_machine.ids[change.new_state]
+  ]
+  Parting { index, step: change.step }
 }
 
 // Cuts a sequence that only one machine allows just after the event that the other refuses.
@@ -224,7 +283,7 @@ spec fn difference_within(
   allowed_by: Version,
   events: List<Text>,
 ) -> Difference {
-  require migration.only_allows(allowed_by, events)
+  require migration.has_no_rules(), migration.only_allows(allowed_by, events)
   decreases events.size
 
   claim migration.is_real(allowed_by, result) and result.events.size <= events.size

@@ -173,6 +173,22 @@ internal fn Machine.follow(self, id: StateId?, events: [Text]) -> StateId? {
   reached
 }
 
+// Where each event of a run is listed among those of the state that it leaves, as far as it's
+// allowed.
+internal fn Machine.ranks(self, id: StateId, events: [Text]) -> List<Int> {
+  require id < @names.size
+
+  var ranks = List<Int>(), reached = id
+  for event in events {
+    invariant reached < @names.size
+
+    ranks.push(@moves[reached].position(event) else break)
+    reached = @moves[reached][event]
+  }
+
+  ranks
+}
+
 internal fn Machine.name_of(self, id: StateId?) -> Str? {
   require (id else 0) < @names.size
 

@@ -10,7 +10,7 @@ import ./exploration { Exploration, history_is_visited, path_leads_there }
 import ./machine { StateId, refusal_is_final }
 import ./rules { Rulebook, are_valid, is_first_bad_rule, meaning_by }
 
-part differences, futures, translated
+part differences, futures, steps, translated
 
 pub type Machine = machine.Machine
 pub type Transition = machine.Transition

@@ -34,6 +34,20 @@ pub fn TranslatedMigration.new(
 pub fn TranslatedMigration.old_machine(self) -> read Machine { @migration.old_machine }
 pub fn TranslatedMigration.new_machine(self) -> read Machine { @migration.new_machine }
 
+// Lists the losses, which only `:old_machine` allows, or the gains, which only `:new_machine` does.
+// Shorter histories come first, and then a pair of states' shorter steps. Each step is listed once
+// for each pair. A `limit` keeps just the first few.
+pub fn TranslatedMigration.differences(
+  self,
+  allowed_by: Version,
+  limit: Size? = none,
+) -> List<TranslatedDifference> {
+  @migration.changes(allowed_by, limit)
+}
+
+// Whether there's no loss and no gain.
+pub fn TranslatedMigration.has_same_behavior(self) -> Bool { @migration.has_same_behavior() }
+
 // Says where an old state's cases belong, judging by the translation of every history that can
 // reach it.
 pub fn TranslatedMigration.mapping(self, old_state: Str) -> Mapping fails UnknownState {
