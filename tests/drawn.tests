@@ -1,7 +1,7 @@
 // Generates the machines that tests are run on. They vary in their names, start, events and order
 // of transitions, and have few enough states that transitions often repeat or contradict each
 // other.
-import migrate { Machine, Transition }
+import migrate { Machine, Rule, Transition }
 
 // Neither list is in order, and some names differ only by case or by a space.
 pub const state_names: List<Text> = ["m", "a", "", "z", "A", "é", "a "]
@@ -48,4 +48,17 @@ pub fn Drawing.without_conflicts(self) -> Drawing {
   })
 
   Drawing { ..self, arrows }
+}
+
+pub type MeaningSize = Int where 0 <= it <= 3
+
+// A rule for an old event, which stands for the first `size` of the letters.
+pub data DrawnRule { event: Letter, state: Slot?, letters: [Letter; 3], size: MeaningSize }
+
+pub fn DrawnRule.rule(self, old_drawing: Drawing) -> Rule {
+  Rule {
+    event: event_names[@event],
+    stands_for: @letters[..@size].map(letter => event_names[letter]),
+    state: @state.map(slot => old_drawing.name_of(slot)),
+  }
 }

@@ -1,10 +1,10 @@
 // Compares the package with a slow model, which tries sequences of events and looks each step up in
 // the list of transitions. The model calls nothing of the package's.
-import migrate { Difference, Mapping, Migration, Refusal, Transition, UnknownState, Version }
+import migrate { Difference, Mapping, Migration, Refusal, Rule, Transition, UnknownState, Version }
 import ./drawn { Arrow, Drawing, Naming, Rules, event_names, state_names }
 
 // The events that a state allows, in the order in which they were first listed.
-fn events_from(rules: Rules, state: Text?) -> List<Text> {
+pub fn events_from(rules: Rules, state: Text?) -> List<Text> {
   var events = List<Text>()
   for t in rules.transitions {
     if t.from == state { events.push_unique(t.event) }
@@ -13,7 +13,7 @@ fn events_from(rules: Rules, state: Text?) -> List<Text> {
   events
 }
 
-fn first_refusal(rules: Rules, history: [Text]) -> Refusal? {
+pub fn first_refusal(rules: Rules, history: [Text]) -> Refusal? {
   var state = rules.start
   for at, event in history {
     state = rules.after(state, event) else return Refusal { at, state, event }
@@ -22,12 +22,32 @@ fn first_refusal(rules: Rules, history: [Text]) -> Refusal? {
   none
 }
 
-data Run { history: List<Text>, old_state: Text?, new_state: Text? }
+// What an event stands for when it leaves an old state.
+pub fn meaning_of(rule_list: [Rule], state: Text?, event: Text) -> List<Text> {
+  rule = rule_list.first_where(rule => rule.event == event and rule.state == state)
+    else rule_list.first_where(rule => rule.event == event and rule.state is none)
+    else return [event]
+  rule.stands_for
+}
+
+pub fn after_all(rules: Rules, state: Text?, events: [Text]) -> Text? {
+  var reached = state
+  for event in events { reached = rules.after(reached, event) }
+  reached
+}
+
+pub data Run { history: List<Text>, old_state: Text?, new_state: Text? }
 
 // Every history of up to `depth` events that the old machine allows, and each that goes one event
 // too far. Past that depth, only the first history to reach each pair of states is continued. The
 // shortest come first, and ties follow the old machine's list.
-fn all_runs(old_rules: Rules, new_rules: Rules, alphabet: [Text], depth: Size) -> List<Run> {
+pub fn all_runs(
+  old_rules: Rules,
+  new_rules: Rules,
+  alphabet: [Text],
+  depth: Size,
+  rule_list: [Rule] = [],
+) -> List<Run> {
   var runs: List<Run> = [
     Run { history: [], old_state: old_rules.start, new_state: new_rules.start },
   ]
@@ -44,7 +64,7 @@ fn all_runs(old_rules: Rules, new_rules: Rules, alphabet: [Text], depth: Size) -
       runs.push(Run {
         history: run.history + [event],
         old_state: old_rules.after(run.old_state, event),
-        new_state: new_rules.after(run.new_state, event),
+        new_state: after_all(new_rules, run.new_state, meaning_of(rule_list, run.old_state, event)),
       })
     }
   }
@@ -52,7 +72,7 @@ fn all_runs(old_rules: Rules, new_rules: Rules, alphabet: [Text], depth: Size) -
   runs
 }
 
-fn expected_mapping(runs: [Run], state: Text) -> Mapping {
+pub fn expected_mapping(runs: [Run], state: Text) -> Mapping {
   var outcomes = List<Text?>()
   for run in runs {
     if run.old_state == state { outcomes.push_unique(run.new_state) }
