@@ -143,8 +143,9 @@ fn Migration.partings(self, allowed_by: Version, limit: Size?) -> List<Parting> 
     }
   }
 
-  var found = List<Parting>()
+  var found = List<Parting>(), begun = Begun()
   for index, visit in @exploration.visits {
+    invariant @is_right_about(begun)
     invariant if limit is some(most) { found.size <= most }
     invariant every parting in found { parting.index < index and @parts_at(allowed_by, parting) }
     invariant every parting: Parting {
@@ -156,7 +157,7 @@ fn Migration.partings(self, allowed_by: Version, limit: Size?) -> List<Parting> 
     }
 
     new_id = visit.new_id else continue
-    steps = @steps(allowed_by, visit.old_id, new_id)
+    steps = @steps(allowed_by, visit.old_id, new_id, edit begun)
     for step in take steps { found.push(Parting { index, step }) }
     if limit is some(most) and found.size >= most {
       found.truncate(most)

@@ -56,23 +56,49 @@ spec fn lists_openers(openers: Openers, old_machine: Machine, rulebook: Rulebook
 // The old machine could get to this state by events that stand for the first `done` of a run.
 data Progress { old_id: StateId, done: Size }
 
-fn Migration.search_for(self, old_id: StateId, run: [Text]) -> Bool {
-  proved require old_id < @old_machine.names.size
+// For some runs, the old states that have been found to begin them. Without it, each state in a
+// long chain of events that stand for nothing would search the rest of the chain again.
+type Begun = Map<List<Text>, Set<StateId>>
+
+fn Migration.search_for(self, old_id: StateId, run: [Text], edit begun: Begun) -> Bool {
+  proved require old_id < @old_machine.names.size and @is_right_about(begun)
 
   claim result == @could_begin(@old_machine.names[old_id], run)
+  claim @is_right_about(begun)
 
-  // What's been found from `at` on is the search's queue.
-  var found = Set.of([Progress { old_id, done: 0 }]), at: Size = 0
+  // What's been found from `at` on is the search's queue. Each has the index of the one before it.
+  var found = Set.of([Progress { old_id, done: 0 }]), parents: List<Size> = [0], at: Size = 0
   while at < found.size {
     decreases @old_machine.names.size * (run.size + 1) - at
 
     progress = found.key_at(at)
-    if progress.done == run.size { return true }
-    for next in @advances(progress, run) { found.add(next) }
+    rest = run[progress.done..]
+    if rest.is_empty() or (begun.get(rest) is some(ids) and ids.has(progress.old_id)) {
+      while at > 0 {
+        at = parents[at]
+        earlier = found.key_at(at)
+        begun.get_or_insert(run[earlier.done..], Set()).add(earlier.old_id)
+      }
+
+      return true
+    }
+
+    for next in @advances(progress, run) {
+      if found.add(next) { parents.push(at) }
+    }
+
     at += 1
   }
 
   false
+}
+
+spec fn Migration.is_right_about(self, begun: Begun) -> Bool {
+  every run, ids in begun {
+    every old_id in ids {
+      old_id < @old_machine.names.size and @could_begin(@old_machine.names[old_id], run)
+    }
+  }
 }
 
 // Where each old event leads whose translation agrees with the rest of the run, as far as both go.

@@ -9,10 +9,12 @@ fn Migration.steps(
   allowed_by: Version,
   old_id: StateId,
   new_id: StateId,
+  edit begun: Begun,
 ) -> List<List<Text>> {
   proved require old_id < @old_machine.names.size and new_id < @new_machine.names.size
+  proved require @is_right_about(begun)
 
-  claim are_distinct(result)
+  claim are_distinct(result) and @is_right_about(begun)
   claim every step: List<Text> {
     result.has(step) == @is_step(allowed_by, old_id, new_id, step)
   }
@@ -20,7 +22,7 @@ fn Migration.steps(
   if @openers.has(old_id) {
     return match allowed_by {
       :old_machine => @losses(old_id, new_id)
-      :new_machine => @gains(old_id, new_id)
+      :new_machine => @gains(old_id, new_id, edit begun)
     }
   }
 
@@ -68,10 +70,11 @@ fn Migration.losses(self, old_id: StateId, new_id: StateId) -> List<List<Text>> 
   steps
 }
 
-fn Migration.gains(self, old_id: StateId, new_id: StateId) -> List<List<Text>> {
+fn Migration.gains(self, old_id: StateId, new_id: StateId, edit begun: Begun) -> List<List<Text>> {
   proved require old_id < @old_machine.names.size and new_id < @new_machine.names.size
+  proved require @is_right_about(begun)
 
-  claim are_distinct(result)
+  claim are_distinct(result) and @is_right_about(begun)
   claim every run: List<Text> {
     result.has(run) == @is_step(:new_machine, old_id, new_id, run)
   }
@@ -81,7 +84,7 @@ fn Migration.gains(self, old_id: StateId, new_id: StateId) -> List<List<Text>> {
     reached = @new_machine.follow(new_id, lead_in) else continue
     for event, _ in @new_machine.moves[reached] {
       run = lead_in + [event]
-      if not @search_for(old_id, run) { runs.put(run) }
+      if not @search_for(old_id, run, edit begun) { runs.put(run) }
     }
   }
 

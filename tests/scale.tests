@@ -1,5 +1,5 @@
 // Sizes that generated tests don't reach.
-import migrate { Machine, Migration, Transition, Version }
+import migrate { Machine, Migration, Rule, Transition, TranslatedMigration, Version }
 
 fn chain(length: Size) -> List<Transition> {
   List.filled_by(length, i => Transition("s{i}", "tick", "s{i + 1}"))
@@ -94,4 +94,39 @@ test "no call with a short answer pays for all the places where the machines par
     expect migration.example_history("s0", "s0") == ticks(0)
     expect migration.place([], "s0") == :placed("s0")
   }
+}
+
+// Searching the rest of the chain from each of its states would take over a billion steps.
+test "a long chain of dropped events is looked past once" {
+  migration = TranslatedMigration(
+    Machine("s0", chain(50_000) + [Transition("s50000", "pay", "paid")]),
+    Machine("open", [Transition("open", "pay", "paid")]),
+    [Rule("tick", [])],
+  )
+
+  expect migration.has_same_behavior()
+  expect migration.place(ticks(50_000)) == :placed("open")
+}
+
+// Comparing each new event with each old one would take over a billion steps.
+test "renaming every event of a state that has many is cheap" {
+  old_notes = notes("s", 50_000)
+  migration = TranslatedMigration(
+    Machine("s", old_notes),
+    Machine("s", old_notes.map(note => Transition("s", "new_{note.event}", "s"))),
+    old_notes.map(note => Rule(note.event, ["new_{note.event}"])),
+  )
+
+  expect migration.has_same_behavior()
+}
+
+test "a limit keeps a long process with a gain at every step cheap" {
+  migration = TranslatedMigration(
+    Machine("s0", chain(50_000)),
+    Machine("a", [Transition("a", "tick", "b"), Transition("b", "tock", "a")] + notes("b", 1_000)),
+    [Rule("tick", ["tick", "tock"])],
+  )
+
+  expect migration.differences(:new_machine, limit: 2).map(gain => gain.step.join(" "))
+    == ["tick note0", "tick note1"]
 }
