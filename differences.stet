@@ -53,6 +53,7 @@ pub fn Migration.differences(self, allowed_by: Version, limit: Size? = none) -> 
 
   changes = @changes(allowed_by, limit)
   var found = List<Difference>()
+  found.reserve(changes.size)
   for change in take changes {
     TranslatedDifference { history, step, old_state, new_state } = take change
     found.push(Difference { events: history + step, old_state, new_state })
@@ -103,10 +104,11 @@ fn Migration.changes(self, allowed_by: Version, limit: Size?) -> List<Translated
 
   partings = @partings(allowed_by, limit)
   var found = List<TranslatedDifference>()
-  for at, parting in partings {
+  spec all = partings
+  for at, parting in take partings {
     invariant found.size == at
     invariant every i in 0..at {
-      @describes(found[i], partings[i]) and @is_change(allowed_by, found[i])
+      @describes(found[i], all[i]) and @is_change(allowed_by, found[i])
     }
 
     found.push(@describe(allowed_by, parting))
@@ -116,7 +118,7 @@ fn Migration.changes(self, allowed_by: Version, limit: Size?) -> List<Translated
     if @is_change(allowed_by, other) { accounts_for(found, limit, other) }
   } by {
     parting = parting_of(self, allowed_by, other)
-    if partings.find(parting) is some(at) and at < found.size { prove found[at].stands_for(other) }
+    if all.find(parting) is some(at) and at < found.size { prove found[at].stands_for(other) }
   }
 
   found
@@ -168,10 +170,10 @@ fn Migration.partings(self, allowed_by: Version, limit: Size?) -> List<Parting> 
   found
 }
 
-fn Migration.describe(self, allowed_by: Version, parting: Parting) -> TranslatedDifference {
+fn Migration.describe(self, allowed_by: Version, take parting: Parting) -> TranslatedDifference {
   proved require @parts_at(allowed_by, parting)
 
-  claim @describes(result, parting) and @is_change(allowed_by, result)
+  claim @describes(result, old parting) and @is_change(allowed_by, result)
 
   proof path_leads_there(@exploration, @old_machine, @new_machine, @rulebook, parting.index)
   visit = @exploration.visits[parting.index]

@@ -106,7 +106,7 @@ pub spec fn Rulebook.meaning(self, state: Str, event: Str) -> [Text] {
 }
 
 // Where the new machine goes when an event leaves an old state, or none if it refuses on the way.
-pub fn Rulebook.step(
+pub inline fn Rulebook.step(
   self,
   new_machine: Machine,
   new_id: StateId?,
@@ -117,6 +117,7 @@ pub fn Rulebook.step(
 
   claim result == new_machine.id_from(new_id, @meaning(old_state, event))
 
+  if @is_empty() { return new_machine.step(new_id, event) }  // This saves hashing the event twice.
   meaning = @rule_for(old_state, event) else return new_machine.step(new_id, event)
   new_machine.follow(new_id, meaning)
 }
