@@ -54,9 +54,48 @@ pub fn Migration.differences(self, allowed_by: Version, limit: Size? = none) -> 
   changes = @changes(allowed_by, limit)
   var found = List<Difference>()
   found.reserve(changes.size)
-  for change in take changes {
+  spec all = changes
+  for at, change in take changes {
+    invariant found.size == at and every i in 0..at { is_same_as(found[i], all[i]) }
+
     TranslatedDifference { history, step, old_state, new_state } = take change
     found.push(Difference { events: history + step, old_state, new_state })
+  }
+
+  prove every i in 0..found.size {
+    if @has_no_rules() { all[i].step.size == 1 and @is_real(allowed_by, found[i]) }
+  } by {
+    changes_without_rules(self, allowed_by, found[i], all[i])
+  }
+
+  prove every j in 0..found.size {
+    every i in 0..j {
+      if @has_no_rules() { not at_same_place(found[i], found[j]) }
+    }
+  } by {
+    prove all[i].step == [all[i].step[0]] and all[j].step == [all[j].step[0]]
+  }
+
+  prove every other: Difference {
+    if @has_no_rules() and @is_real(allowed_by, other) {
+      (any listed in found { stands_for(listed, other) })
+        or (limit == found.size
+          and every listed in found { listed.events.size <= other.events.size })
+    }
+  } by {
+    size = other.events.size - 1
+    change = TranslatedDifference {
+      history: other.events[..size],
+      step: other.events[size..],
+      old_state: other.old_state,
+      new_state: other.new_state,
+    }
+
+    changes_without_rules(self, allowed_by, other, change)
+    prove accounts_for(all, limit, change)
+    if all.find_where(listed => listed.stands_for(change)) is some(at) {
+      prove stands_for(found[at], other)
+    }
   }
 
   found
@@ -69,11 +108,8 @@ pub fn Migration.has_same_behavior(self) -> Bool {
       == every events: List<Text> { @old_machine.allows(events) == @new_machine.allows(events) }
   }
 
-  claim result == every allowed_by: Version, change: TranslatedDifference {
-    not @is_change(allowed_by, change)
-  }
-
-  @changes(:old_machine, limit: 1).is_empty() and @changes(:new_machine, limit: 1).is_empty()
+  @differences(:old_machine, limit: 1).is_empty()
+    and @differences(:new_machine, limit: 1).is_empty()
 }
 
 // The history is in old events, and leads to the two states. What only the old machine allows is a
@@ -160,7 +196,17 @@ fn Migration.partings(self, allowed_by: Version, limit: Size?) -> List<Parting> 
 
     new_id = visit.new_id else continue
     steps = @steps(allowed_by, visit.old_id, new_id, edit begun)
-    for step in take steps { found.push(Parting { index, step }) }
+    spec before = found
+    spec all = steps
+    for at, step in take steps {
+      invariant found.size == before.size + at and before.is_prefix_of(found)
+      invariant every i in 0..at {
+        found[before.size + i].index == index and found[before.size + i].step == all[i]
+      }
+
+      found.push(Parting { index, step })
+    }
+
     if limit is some(most) and found.size >= most {
       found.truncate(most)
       break
@@ -176,6 +222,7 @@ fn Migration.describe(self, allowed_by: Version, take parting: Parting) -> Trans
   claim @describes(result, old parting) and @is_change(allowed_by, result)
 
   proof path_leads_there(@exploration, @old_machine, @new_machine, @rulebook, parting.index)
+  proof step_is_change(self, allowed_by, @exploration.path(parting.index), parting.step)
   visit = @exploration.visits[parting.index]
   TranslatedDifference {
     history: @exploration.history(parting.index),
@@ -188,15 +235,24 @@ fn Migration.describe(self, allowed_by: Version, take parting: Parting) -> Trans
 
 // What it takes to be a loss or a gain.
 pub spec fn Migration.is_change(self, allowed_by: Version, change: TranslatedDifference) -> Bool {
-  history = change.history
-  step = change.step
-  @leads_to(history, change.old_state, change.new_state) and match allowed_by {
+  @leads_to(change.history, change.old_state, change.new_state)
+    and @parts_by(allowed_by, change.history, change.old_state, change.step)
+}
+
+pub spec fn Migration.parts_by(
+  self,
+  allowed_by: Version,
+  history: [Text],
+  old_state: Str,
+  step: [Text],
+) -> Bool {
+  match allowed_by {
     :old_machine =>
       step.size == 1 and @old_machine.allows(history + step) and @outcome(history + step) is none
     :new_machine => step.size > 0
-      and @is_lead_in(change.old_state, step[..step.size - 1])
+      and @is_lead_in(old_state, step[..step.size - 1])
       and @new_machine.allows(@translation(history) + step)
-      and not @could_begin(change.old_state, step)
+      and not @could_begin(old_state, step)
   }
 }
 
@@ -254,6 +310,62 @@ spec fn Migration.describes(self, change: TranslatedDifference, parting: Parting
     and change.history.size == visit.depth
 }
 
+// Whether a step is a loss or a gain depends only on the pair of states that its history leads to.
+proof fn step_is_change(migration: Migration, allowed_by: Version, history: [Text], step: [Text]) {
+  claim if migration.old_machine.id_after(history) is some(old_id)
+      and migration.new_machine.id_after(migration.translation(history)) is some(new_id) {
+    migration.is_step(allowed_by, old_id, new_id, step)
+      == migration.parts_by(allowed_by, history, migration.old_machine.names[old_id], step)
+  }
+
+  replay_continues(migration.new_machine, migration.translation(history), step)
+  if step.size == 1 {
+    prove step == [step[0]]
+    translation_continues(
+      migration.rulebook,
+      migration.old_machine,
+      migration.new_machine,
+      history,
+      step[0],
+    )
+  }
+}
+
+spec fn is_same_as(difference: Difference, change: TranslatedDifference) -> Bool {
+  difference.events == change.history + change.step
+    and difference.old_state == change.old_state
+    and difference.new_state == change.new_state
+}
+
+// With no rules, the losses and gains are just the single events that only one machine allows.
+proof fn changes_without_rules(
+  migration: Migration,
+  allowed_by: Version,
+  difference: Difference,
+  change: TranslatedDifference,
+) {
+  require migration.has_no_rules(), is_same_as(difference, change)
+
+  claim migration.is_change(allowed_by, change)
+    == (change.step.size == 1 and migration.is_real(allowed_by, difference))
+
+  history = change.history
+  step = change.step
+  step_is_change(migration, allowed_by, history, step)
+  if migration.old_machine.id_after(history) is some(old_id)
+      and migration.new_machine.id_after(history) is some(new_id) {
+    steps_without_rules(migration, allowed_by, old_id, new_id, step)
+  }
+
+  if step.size == 1 {
+    prove difference.events[..history.size] == history and difference.events.last() == step[0]
+    prove migration.old_machine.id_after(difference.events)
+      == migration.old_machine.step(migration.old_machine.id_after(history), step[0])
+    prove migration.new_machine.id_after(difference.events)
+      == migration.new_machine.step(migration.new_machine.id_after(history), step[0])
+  }
+}
+
 // Finds the parting that a real loss or gain ends at.
 spec fn parting_of(
   migration: Migration,
@@ -273,6 +385,8 @@ spec fn parting_of(
     migration.exploration, migration.old_machine, migration.new_machine, migration.rulebook,
     change.history,
   )
+
+  proof step_is_change(migration, allowed_by, change.history, change.step)
 
   index = migration.exploration.landings[migration.old_machine.ids[change.old_state]][
     migration.new_machine.ids[change.new_state]

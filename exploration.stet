@@ -4,8 +4,8 @@
 // It carries on after the new machine has refused an event, since the old states beyond that point
 // can still hold cases, and other histories may reach them without being refused.
 
-import ./machine { Machine, StateId, replay_continues }
-import ./rules { Rulebook }
+import ./machine { Machine, StateId }
+import ./rules { Rulebook, translation_continues }
 
 // A pair of states that some history leads to, and the last step of a shortest such history.
 pub data Visit {
@@ -83,12 +83,17 @@ fn Exploration.expand(
   old_state = old_machine.names[from_old]
   proof depth_is_at_most_index(self, parent)
   depth = @visits[parent].depth + 1
-  for event, old_id in old_machine.moves[from_old] {
+  exits = old_machine.moves[from_old]
+  for event, old_id in exits {
     invariant @is_sound(old_machine, new_machine, rulebook)
       and @is_indexed()
       and @is_nearest_first()
     invariant (old @visits).is_prefix_of(@visits)
     invariant every visit in @visits { visit.depth <= depth }
+    invariant every done, target in exits {
+      _rest.has(done)
+        or @landings[target].has(new_machine.id_from(from_new, rulebook.meaning(old_state, done)))
+    }
 
     new_id = rulebook.step(new_machine, from_new, old_state, event)
     if not @landings[old_id].has(new_id) { @record(Visit { old_id, new_id, depth, parent, event }) }
@@ -248,7 +253,9 @@ pub proof fn path_leads_there(
   claim found.path(index).size == found.visits[index].depth <= index
 
   if index > 0 {
-    path_leads_there(found, old_machine, new_machine, rulebook, found.visits[index].parent)
+    visit = found.visits[index]
+    path_leads_there(found, old_machine, new_machine, rulebook, visit.parent)
+    translation_continues(rulebook, old_machine, new_machine, found.path(visit.parent), visit.event)
   }
 }
 
@@ -268,8 +275,11 @@ pub proof fn history_is_visited(
       and found.visits[index].depth <= history.size
   }
 
-  if history.size > 0 {
-    history_is_visited(found, old_machine, new_machine, rulebook, history[..history.size - 1])
+  if history.last() is some(event) {
+    earlier = history[..history.size - 1]
+    history_is_visited(found, old_machine, new_machine, rulebook, earlier)
+    translation_continues(rulebook, old_machine, new_machine, earlier, event)
+    prove history == earlier + [event]
   }
 }
 

@@ -71,10 +71,18 @@ fn Migration.search_for(self, old_id: StateId, run: [Text], edit begun: Begun) -
   while at < found.size {
     decreases @old_machine.names.size * (run.size + 1) - at
 
+    invariant @is_right_about(begun) and @is_trail(found.keys(), parents, old_id, run)
+    invariant every i in 0..at { @is_expanded(found.keys(), found.key_at(i), run) }
+
+    proof nothing_is_found_twice(self, found, run)
     progress = found.key_at(at)
     rest = run[progress.done..]
     if rest.is_empty() or (begun.get(rest) is some(ids) and ids.has(progress.old_id)) {
+      proof empty_run_is_begun(self, @old_machine.names[progress.old_id])
       while at > 0 {
+        invariant at < found.size and @could_finish(found.key_at(at), run)
+        invariant @is_right_about(begun)
+
         at = parents[at]
         earlier = found.key_at(at)
         begun.get_or_insert(run[earlier.done..], Set()).add(earlier.old_id)
@@ -83,11 +91,20 @@ fn Migration.search_for(self, old_id: StateId, run: [Text], edit begun: Begun) -
       return true
     }
 
-    for next in @advances(progress, run) {
+    spec before = found.keys()
+    nexts = @advances(progress, run)
+    for i, next in nexts {
+      invariant @is_trail(found.keys(), parents, old_id, run) and before.is_prefix_of(found.keys())
+      invariant every added in nexts[..i] { found.keys().has(added) }
+
       if found.add(next) { parents.push(at) }
     }
 
     at += 1
+  }
+
+  prove every future: Future { not @begins(@old_machine.names[old_id], future.events, run) } by {
+    nothing_finishes(self, found.keys(), found.key_at(0), run, future.events)
   }
 
   false
@@ -105,6 +122,22 @@ spec fn Migration.is_right_about(self, begun: Begun) -> Bool {
 fn Migration.advances(self, from: Progress, run: [Text]) -> List<Progress> {
   proved require from.old_id < @old_machine.names.size and from.done < run.size
 
+  claim every to in result {
+    @is_within(to, run) and (not @could_finish(to, run) or @could_finish(from, run))
+  }
+
+  claim every event: Text {
+    if @advance(from, run, event) is some(to) { result.has(to) }
+  }
+
+  prove every event: Text {
+    if @advance(from, run, event) is some(to) {
+      not @could_finish(to, run) or @could_finish(from, run)
+    }
+  } by {
+    if @advance(from, run, event) is some(to) { finishing_carries_back(self, from, run, event, to) }
+  }
+
   // Only an event that stands for itself, for nothing or for what starts alike can agree.
   var events: List<Text> = [run[from.done]]
   if @openers.get(from.old_id) is some(by_first) {
@@ -112,11 +145,37 @@ fn Migration.advances(self, from: Progress, run: [Text]) -> List<Progress> {
     if by_first.get(none) is some(dropped) { events.extend(dropped) }
   }
 
-  events.filter_map(event => @advance(from, run, event))
+  prove every event: Text {
+    if @advance(from, run, event) is not none { events.has(event) }
+  } by {
+    if @rulebook.rule_for(@old_machine.names[from.old_id], event) is some(meaning) {
+      prove meaning.size == 0 or meaning.first() == run[from.done]
+    }
+  }
+
+  var found = List<Progress>()
+  for at, event in events {
+    invariant every to in found {
+      @is_within(to, run) and (not @could_finish(to, run) or @could_finish(from, run))
+    }
+
+    invariant every earlier in events[..at] {
+      if @advance(from, run, earlier) is some(to) { found.has(to) }
+    }
+
+    found.push(@advance(from, run, event) else continue)
+  }
+
+  found
 }
 
 fn Migration.advance(self, from: Progress, run: [Text], event: Text) -> Progress? {
   proved require from.old_id < @old_machine.names.size and from.done < run.size
+
+  claim if result is some(to) { @is_advance(from, run, event, to) }
+  claim every to: Progress {
+    if @is_advance(from, run, event, to) { result == to }
+  }
 
   old_id = try @old_machine.step(from.old_id, event)
   meaning = @rulebook.rule_for(@old_machine.names[from.old_id], event)
@@ -135,15 +194,129 @@ pub spec data Future { events: List<Text> }
 
 // The run begins the translation of something that the old machine allows from this state.
 pub spec fn Migration.could_begin(self, old_state: Str, run: [Text]) -> Bool {
-  any future: Future {
-    @translation_from(old_state, future.events) is some(translation)
-      and run.is_prefix_of(translation)
-  }
+  any future: Future { @begins(old_state, future.events, run) }
+}
+
+pub spec fn Migration.begins(self, old_state: Str, events: [Text], run: [Text]) -> Bool {
+  @translation_from(old_state, events) is some(translation) and run.is_prefix_of(translation)
 }
 
 // What events stand for from an old state on, or none if the old machine refuses them there.
 pub spec fn Migration.translation_from(self, old_state: Str, events: [Text]) -> [Text]? {
   event = events.first() else return []
+  if event.size > Size.max_items() { return none }  // Only a proof could hold such a name.
   next = try @old_machine.next(old_state, event)
   @rulebook.meaning(old_state, event) + try @translation_from(next, events[1..])
+}
+
+spec fn Migration.is_within(self, progress: Progress, run: [Text]) -> Bool {
+  progress.old_id < @old_machine.names.size and progress.done <= run.size
+}
+
+spec fn Migration.could_finish(self, progress: Progress, run: [Text]) -> Bool {
+  @is_within(progress, run)
+    and @could_begin(@old_machine.names[progress.old_id], run[progress.done..])
+}
+
+spec fn Migration.is_advance(self, from: Progress, run: [Text], event: Text, to: Progress) -> Bool {
+  if not @is_within(from, run) { return false }
+  meaning = @rulebook.meaning(@old_machine.names[from.old_id], event)
+  @old_machine.step(from.old_id, event) == to.old_id
+    and to.done == min(from.done + meaning.size, run.size)
+    and meaning[..to.done - from.done] == run[from.done..to.done]
+}
+
+// The search began at this state, and if the run can be finished from one place, it can from its
+// parent.
+spec fn Migration.is_trail(
+  self,
+  found: [Progress],
+  parents: [Size],
+  old_id: StateId,
+  run: [Text],
+) -> Bool {
+  parents.size == found.size > 0
+    and found[0] == Progress { old_id, done: 0 }
+    and (every progress in found { @is_within(progress, run) })
+    and every i in 1..found.size {
+      parents[i] < i and (not @could_finish(found[i], run) or @could_finish(found[parents[i]], run))
+    }
+}
+
+// The run isn't finished here, and all that's one old event further on has been found.
+spec fn Migration.is_expanded(self, found: [Progress], from: Progress, run: [Text]) -> Bool {
+  from.old_id < @old_machine.names.size and from.done < run.size and every event: Text {
+    if @advance(from, run, event) is some(to) { found.has(to) }
+  }
+}
+
+proof fn empty_run_is_begun(migration: Migration, old_state: Text) {
+  claim migration.could_begin(old_state, [])
+
+  prove migration.begins(old_state, Future { events: [] }.events, [])
+}
+
+proof fn finishing_carries_back(
+  migration: Migration,
+  from: Progress,
+  run: [Text],
+  event: Text,
+  to: Progress,
+) {
+  require migration.is_advance(from, run, event, to)
+
+  claim if migration.could_finish(to, run) { migration.could_finish(from, run) }
+
+  names = migration.old_machine.names
+  prove every future: Future {
+    if migration.begins(names[to.old_id], future.events, run[to.done..]) {
+      migration.could_begin(names[from.old_id], run[from.done..])
+    }
+  } by {
+    longer = Future { events: [event] + future.events }
+    prove longer.events[1..] == future.events
+    prove migration.begins(names[from.old_id], longer.events, run[from.done..])
+  }
+}
+
+// If the search ran out, no events at all finish the run from anywhere that it found.
+proof fn nothing_finishes(
+  migration: Migration,
+  found: [Progress],
+  from: Progress,
+  run: [Text],
+  events: [Text],
+) {
+  require found.has(from), every progress in found { migration.is_expanded(found, progress, run) }
+  decreases events.size
+
+  claim not migration.begins(migration.old_machine.names[from.old_id], events, run[from.done..])
+
+  old_state = migration.old_machine.names[from.old_id]
+  if migration.begins(old_state, events, run[from.done..]) {
+    event = events[0]
+    meaning = migration.rulebook.meaning(old_state, event)
+    to = Progress {
+      old_id: migration.old_machine.moves[from.old_id][event],
+      done: min(from.done + meaning.size, run.size),
+    }
+
+    prove migration.is_advance(from, run, event, to)
+    prove migration.advance(from, run, event) == to
+    prove migration.begins(migration.old_machine.names[to.old_id], events[1..], run[to.done..])
+    nothing_finishes(migration, found, to, run, events[1..])
+  }
+}
+
+proof fn nothing_is_found_twice(migration: Migration, found: Set<Progress>, run: [Text]) {
+  require every progress in found.keys() { migration.is_within(progress, run) }
+
+  claim found.size <= migration.old_machine.names.size * (run.size + 1)
+
+  pigeonhole_in_range(
+    found.keys(),
+    progress => progress.old_id * (run.size + 1) + progress.done,
+    0,
+    migration.old_machine.names.size * (run.size + 1),
+  )
 }

@@ -7,8 +7,10 @@ must not panic
 must terminate
 
 import ./exploration { Exploration, history_is_visited, path_leads_there }
-import ./machine { StateId, refusal_is_final }
-import ./rules { Rulebook, are_valid, is_first_bad_rule, meaning_by }
+import ./machine { StateId, refusal_is_final, replay_continues }
+import ./rules {
+  Rulebook, are_valid, is_first_bad_rule, meaning_by, translation_continues, translation_only_grows,
+}
 
 part differences, futures, steps, translated
 

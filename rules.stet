@@ -1,6 +1,6 @@
 // Rules that say what an old machine's events mean in a new one.
 
-import ./machine { Machine, StateId }
+import ./machine { Machine, StateId, replay_continues }
 
 // An old event stands for these new events, in order. With a state, that's only so when the event
 // leaves that old state, and there it wins over a rule that has none.
@@ -131,6 +131,50 @@ pub spec fn Rulebook.translation(self, old_machine: Machine, history: [Text]) ->
   earlier = history[..history.size - 1]
   state = old_machine.state_after(earlier) else return @translation(old_machine, earlier) + [event]
   @translation(old_machine, earlier) + @meaning(state, event)
+}
+
+// One more old event takes the new machine through what it stands for.
+pub proof fn translation_continues(
+  rulebook: Rulebook,
+  old_machine: Machine,
+  new_machine: Machine,
+  history: [Text],
+  event: Text,
+) {
+  spec before = rulebook.translation(old_machine, history)
+  spec after = rulebook.translation(old_machine, history + [event])
+
+  claim old_machine.id_after(history + [event])
+    == old_machine.step(old_machine.id_after(history), event)
+  claim if old_machine.id_after(history) is some(old_id) {
+    after == before + rulebook.meaning(old_machine.names[old_id], event)
+      and new_machine.id_after(after) == new_machine.id_from(
+        new_machine.id_after(before),
+        rulebook.meaning(old_machine.names[old_id], event),
+      )
+  }
+
+  prove (history + [event])[..history.size] == history
+  if old_machine.state_after(history) is some(state) {
+    replay_continues(new_machine, before, rulebook.meaning(state, event))
+  }
+}
+
+pub proof fn translation_only_grows(
+  rulebook: Rulebook,
+  old_machine: Machine,
+  history: [Text],
+  size: Int,
+) {
+  require 0 <= size <= history.size
+
+  claim rulebook.translation(old_machine, history[..size])
+    .is_prefix_of(rulebook.translation(old_machine, history))
+
+  if size < history.size {
+    translation_only_grows(rulebook, old_machine, history[..history.size - 1], size)
+    prove history[..history.size - 1][..size] == history[..size]
+  }
 }
 
 // What a list of rules means, in the owner's words.

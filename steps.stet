@@ -27,6 +27,12 @@ fn Migration.steps(
   }
 
   // No rule applies in this old state, so there's nothing to translate or to search.
+  prove every step: List<Text> {
+    @is_step(allowed_by, old_id, new_id, step) == @is_plain_step(allowed_by, old_id, new_id, step)
+  } by {
+    steps_without_rules(self, allowed_by, old_id, new_id, step)
+  }
+
   old_exits = @old_machine.moves[old_id]
   new_exits = @new_machine.moves[new_id]
   match allowed_by {
@@ -47,7 +53,20 @@ fn events_missing_from(
 
   var steps = List<List<Text>>()
   for event, _ in allower {
+    invariant every step in steps {
+      step.size == 1
+        and allower.has(step[0])
+        and not refuser.has(step[0])
+        and not _rest.has(step[0])
+    }
+
+    invariant every done, _ in allower { _rest.has(done) or refuser.has(done) or steps.has([done]) }
+
     if not refuser.has(event) { steps.push([event]) }
+  }
+
+  prove every step: List<Text> {
+    if step.size == 1 { step == [step[0]] }
   }
 
   steps
@@ -63,8 +82,22 @@ fn Migration.losses(self, old_id: StateId, new_id: StateId) -> List<List<Text>> 
 
   old_state = @old_machine.names[old_id]
   var steps = List<List<Text>>()
-  for event, _ in @old_machine.moves[old_id] {
+  exits = @old_machine.moves[old_id]
+  for event, _ in exits {
+    invariant are_distinct(steps)
+    invariant every step in steps {
+      @is_step(:old_machine, old_id, new_id, step) and not _rest.has(step[0])
+    }
+
+    invariant every done, _ in exits {
+      _rest.has(done) or not @is_step(:old_machine, old_id, new_id, [done]) or steps.has([done])
+    }
+
     if @rulebook.step(@new_machine, new_id, old_state, event) is none { steps.push([event]) }
+  }
+
+  prove every step: List<Text> {
+    if step.size == 1 { step == [step[0]] }
   }
 
   steps
@@ -80,17 +113,76 @@ fn Migration.gains(self, old_id: StateId, new_id: StateId, edit begun: Begun) ->
   }
 
   var runs = Set<List<Text>>()
-  for lead_in in @lead_ins(old_id) {
-    reached = @new_machine.follow(new_id, lead_in) else continue
-    for event, _ in @new_machine.moves[reached] {
-      run = lead_in + [event]
-      if not @search_for(old_id, run, edit begun) { runs.put(run) }
+  lead_ins = @lead_ins(old_id)
+  for lead_in in lead_ins {
+    invariant @is_right_about(begun)
+    invariant every run in runs { @is_step(:new_machine, old_id, new_id, run) }
+    invariant every run: List<Text> {
+      if @is_step(:new_machine, old_id, new_id, run) {
+        runs.has(run) or _rest.has(run[..run.size - 1])
+      }
     }
+
+    @add_gains(old_id, new_id, lead_in, edit runs, edit begun)
   }
 
   var sorted = runs.into_list()
+  spec unsorted = sorted
+  prove are_distinct(unsorted)
   sorted.sort_by(run => (run.size, @new_machine.ranks(new_id, run)))
+  prove is_permutation(sorted, unsorted)
   sorted
+}
+
+// Adds the gains that are one event longer than a lead-in.
+fn Migration.add_gains(
+  self,
+  old_id: StateId,
+  new_id: StateId,
+  lead_in: [Text],
+  edit runs: Set<List<Text>>,
+  edit begun: Begun,
+) {
+  proved require old_id < @old_machine.names.size and new_id < @new_machine.names.size
+  proved require @is_right_about(begun) and @is_lead_in(@old_machine.names[old_id], lead_in)
+
+  claim @is_right_about(begun)
+  claim every run in runs {
+    (old runs).has(run) or @is_step(:new_machine, old_id, new_id, run)
+  }
+
+  claim every run in old runs { runs.has(run) }
+  claim every run: List<Text> {
+    if @is_step(:new_machine, old_id, new_id, run) and run[..run.size - 1] == lead_in {
+      runs.has(run)
+    }
+  }
+
+  reached = @new_machine.follow(new_id, lead_in) else return
+  exits = @new_machine.moves[reached]
+  for event, _ in exits {
+    invariant @is_right_about(begun)
+    invariant every run in runs {
+      (old runs).has(run) or @is_step(:new_machine, old_id, new_id, run)
+    }
+
+    invariant every run in old runs { runs.has(run) }
+    invariant every run: List<Text> {
+      if @is_step(:new_machine, old_id, new_id, run) and run[..run.size - 1] == lead_in {
+        runs.has(run) or _rest.has(run[run.size - 1])
+      }
+    }
+
+    run = lead_in + [event]
+    prove run[..run.size - 1] == lead_in
+    prove every other: List<Text> {
+      if other.size > 0 and other[..other.size - 1] == lead_in and other[other.size - 1] == event {
+        other == run
+      }
+    }
+
+    if not @search_for(old_id, run, edit begun) { runs.put(run) }
+  }
 }
 
 // What may come before a gain's last event: nothing, or part of what an old event stands for.
@@ -103,9 +195,27 @@ fn Migration.lead_ins(self, old_id: StateId) -> Set<List<Text>> {
 
   var runs = Set<List<Text>>()
   runs.put([])
-  for event, _ in @old_machine.moves[old_id] {
-    meaning = @rulebook.rule_for(@old_machine.names[old_id], event) else continue
-    for size in 1..meaning.size { runs.add(meaning[..size]) }
+  old_state = @old_machine.names[old_id]
+  exits = @old_machine.moves[old_id]
+  for event, _ in exits {
+    invariant runs.has([]) and every run in runs { @is_lead_in(old_state, run) }
+    invariant every done, _ in exits {
+      _rest.has(done) or every size in 1..@rulebook.meaning(old_state, done).size {
+        runs.has(@rulebook.meaning(old_state, done)[..size])
+      }
+    }
+
+    meaning = @rulebook.rule_for(old_state, event) else continue
+    spec before = runs
+    for size in 1..meaning.size {
+      invariant every run in runs { @is_lead_in(old_state, run) }
+      invariant every run in before { runs.has(run) }
+      invariant every shorter in 1..size { runs.has(meaning[..shorter]) }
+
+      prove @old_machine.next(old_state, event) is not none
+        and @is_lead_in(old_state, meaning[..size])
+      runs.add(meaning[..size])
+    }
   }
 
   runs
@@ -138,5 +248,51 @@ spec fn Migration.is_step(
       and @is_lead_in(old_state, step[..step.size - 1])
       and @new_machine.id_from(new_id, step) is not none
       and not @could_begin(old_state, step)
+  }
+}
+
+// One event, which only that machine allows.
+spec fn Migration.is_plain_step(
+  self,
+  allowed_by: Version,
+  old_id: StateId,
+  new_id: StateId,
+  step: [Text],
+) -> Bool {
+  require old_id < @old_machine.names.size and new_id < @new_machine.names.size
+
+  if step.size != 1 { return false }
+  in_old = @old_machine.moves[old_id].has(step[0])
+  in_new = @new_machine.moves[new_id].has(step[0])
+  in_old != in_new and in_old == (allowed_by == :old_machine)
+}
+
+proof fn steps_without_rules(
+  migration: Migration,
+  allowed_by: Version,
+  old_id: StateId,
+  new_id: StateId,
+  step: [Text],
+) {
+  require old_id < migration.old_machine.names.size and new_id < migration.new_machine.names.size
+
+  spec old_state = migration.old_machine.names[old_id]
+
+  require every event, _ in migration.old_machine.moves[old_id] {
+    migration.rulebook.rule_for(old_state, event) is none
+  }
+
+  claim migration.is_step(allowed_by, old_id, new_id, step)
+    == migration.is_plain_step(allowed_by, old_id, new_id, step)
+
+  if step.size == 1 {
+    event = step[0]
+    prove step == [event]
+    prove migration.new_machine.id_from(new_id, step) == migration.new_machine.step(new_id, event)
+    if migration.old_machine.moves[old_id].has(event) {
+      prove migration.begins(old_state, Future { events: step }.events, step)
+    } else {
+      prove every future: Future { not migration.begins(old_state, future.events, step) }
+    }
   }
 }

@@ -46,7 +46,14 @@ pub fn TranslatedMigration.differences(
 }
 
 // Whether there's no loss and no gain.
-pub fn TranslatedMigration.has_same_behavior(self) -> Bool { @migration.has_same_behavior() }
+pub fn TranslatedMigration.has_same_behavior(self) -> Bool {
+  claim result == every allowed_by: Version, change: TranslatedDifference {
+    not @migration.is_change(allowed_by, change)
+  }
+
+  @differences(:old_machine, limit: 1).is_empty()
+    and @differences(:new_machine, limit: 1).is_empty()
+}
 
 // Says where an old state's cases belong, judging by the translation of every history that can
 // reach it.
@@ -130,6 +137,7 @@ pub fn TranslatedMigration.place(
         == new_id
 
       new_id = new_machine.moves[new_id].get(new_event) else {
+        proof refusal_ends_the_case(@migration, history, at, done)
         new_state = new_machine.names[new_id]
         return :refused(TranslatedRefusal { at, old_event, new_state, new_event })
       }
@@ -152,4 +160,28 @@ pub spec fn Migration.first_refuses(self, history: [Text], refusal: TranslatedRe
     event == refusal.new_event
       and @new_machine.state_after(@translation(earlier) + meaning[..done]) == refusal.new_state
   }
+}
+
+proof fn refusal_ends_the_case(migration: Migration, history: [Text], at: Int, done: Int) {
+  require 0 <= at < history.size, migration.old_machine.allows(history[..at])
+
+  spec meaning = migration.rulebook.meaning(
+    migration.old_machine.state_after(history[..at]) else "",
+    history[at],
+  )
+
+  require 0 <= done < meaning.size
+
+  spec refused = migration.translation(history[..at]) + meaning[..done + 1]
+
+  require not migration.new_machine.allows(refused)
+
+  claim migration.outcome(history) is none
+
+  translation_only_grows(migration.rulebook, migration.old_machine, history, at + 1)
+  prove history[..at + 1][..at] == history[..at]
+  prove migration.translation(history[..at + 1]) == migration.translation(history[..at]) + meaning
+  prove refused.is_prefix_of(migration.translation(history[..at + 1]))
+  prove refused.is_prefix_of(migration.translation(history))
+  refusal_is_final(migration.new_machine, migration.translation(history), refused.size)
 }
