@@ -60,7 +60,7 @@ data Progress { old_id: StateId, done: Size }
 // long chain of events that stand for nothing would search the rest of the chain again.
 type Begun = Map<List<Text>, Set<StateId>>
 
-fn Migration.search_for(self, old_id: StateId, run: [Text], edit begun: Begun) -> Bool {
+fn Comparison.search_for(self, old_id: StateId, run: [Text], edit begun: Begun) -> Bool {
   proved require old_id < @old_machine.names.size and @is_right_about(begun)
 
   claim result == @could_begin(@old_machine.names[old_id], run)
@@ -110,7 +110,7 @@ fn Migration.search_for(self, old_id: StateId, run: [Text], edit begun: Begun) -
   false
 }
 
-spec fn Migration.is_right_about(self, begun: Begun) -> Bool {
+spec fn Comparison.is_right_about(self, begun: Begun) -> Bool {
   every run, ids in begun {
     every old_id in ids {
       old_id < @old_machine.names.size and @could_begin(@old_machine.names[old_id], run)
@@ -119,7 +119,7 @@ spec fn Migration.is_right_about(self, begun: Begun) -> Bool {
 }
 
 // Where each old event leads whose translation agrees with the rest of the run, as far as both go.
-fn Migration.advances(self, from: Progress, run: [Text]) -> List<Progress> {
+fn Comparison.advances(self, from: Progress, run: [Text]) -> List<Progress> {
   proved require from.old_id < @old_machine.names.size and from.done < run.size
 
   claim every to in result {
@@ -169,7 +169,7 @@ fn Migration.advances(self, from: Progress, run: [Text]) -> List<Progress> {
   found
 }
 
-fn Migration.advance(self, from: Progress, run: [Text], event: Text) -> Progress? {
+fn Comparison.advance(self, from: Progress, run: [Text], event: Text) -> Progress? {
   proved require from.old_id < @old_machine.names.size and from.done < run.size
 
   claim if result is some(to) { @is_advance(from, run, event, to) }
@@ -190,35 +190,41 @@ fn Migration.advance(self, from: Progress, run: [Text], event: Text) -> Progress
 }
 
 // Old events, with no limit on how many.
-pub spec data Future { events: List<Text> }
+internal spec data Future { events: List<Text> }
 
 // The run begins the translation of something that the old machine allows from this state.
-pub spec fn Migration.could_begin(self, old_state: Str, run: [Text]) -> Bool {
+internal spec fn Comparison.could_begin(self, old_state: Str, run: [Text]) -> Bool {
   any future: Future { @begins(old_state, future.events, run) }
 }
 
-pub spec fn Migration.begins(self, old_state: Str, events: [Text], run: [Text]) -> Bool {
+internal spec fn Comparison.begins(self, old_state: Str, events: [Text], run: [Text]) -> Bool {
   @translation_from(old_state, events) is some(translation) and run.is_prefix_of(translation)
 }
 
 // What events stand for from an old state on, or none if the old machine refuses them there.
-pub spec fn Migration.translation_from(self, old_state: Str, events: [Text]) -> [Text]? {
+internal spec fn Comparison.translation_from(self, old_state: Str, events: [Text]) -> [Text]? {
   event = events.first() else return []
   if event.size > Size.max_items() { return none }  // Only a proof could hold such a name.
   next = try @old_machine.next(old_state, event)
   @rulebook.meaning(old_state, event) + try @translation_from(next, events[1..])
 }
 
-spec fn Migration.is_within(self, progress: Progress, run: [Text]) -> Bool {
+spec fn Comparison.is_within(self, progress: Progress, run: [Text]) -> Bool {
   progress.old_id < @old_machine.names.size and progress.done <= run.size
 }
 
-spec fn Migration.could_finish(self, progress: Progress, run: [Text]) -> Bool {
+spec fn Comparison.could_finish(self, progress: Progress, run: [Text]) -> Bool {
   @is_within(progress, run)
     and @could_begin(@old_machine.names[progress.old_id], run[progress.done..])
 }
 
-spec fn Migration.is_advance(self, from: Progress, run: [Text], event: Text, to: Progress) -> Bool {
+spec fn Comparison.is_advance(
+  self,
+  from: Progress,
+  run: [Text],
+  event: Text,
+  to: Progress,
+) -> Bool {
   if not @is_within(from, run) { return false }
   meaning = @rulebook.meaning(@old_machine.names[from.old_id], event)
   @old_machine.step(from.old_id, event) == to.old_id
@@ -228,7 +234,7 @@ spec fn Migration.is_advance(self, from: Progress, run: [Text], event: Text, to:
 
 // The search began at this state, and if the run can be finished from one place, it can from its
 // parent.
-spec fn Migration.is_trail(
+spec fn Comparison.is_trail(
   self,
   found: [Progress],
   parents: [Size],
@@ -244,79 +250,79 @@ spec fn Migration.is_trail(
 }
 
 // The run isn't finished here, and all that's one old event further on has been found.
-spec fn Migration.is_expanded(self, found: [Progress], from: Progress, run: [Text]) -> Bool {
+spec fn Comparison.is_expanded(self, found: [Progress], from: Progress, run: [Text]) -> Bool {
   from.old_id < @old_machine.names.size and from.done < run.size and every event: Text {
     if @advance(from, run, event) is some(to) { found.has(to) }
   }
 }
 
-proof fn empty_run_is_begun(migration: Migration, old_state: Text) {
-  claim migration.could_begin(old_state, [])
+proof fn empty_run_is_begun(comparison: Comparison, old_state: Text) {
+  claim comparison.could_begin(old_state, [])
 
-  prove migration.begins(old_state, Future { events: [] }.events, [])
+  prove comparison.begins(old_state, Future { events: [] }.events, [])
 }
 
 proof fn finishing_carries_back(
-  migration: Migration,
+  comparison: Comparison,
   from: Progress,
   run: [Text],
   event: Text,
   to: Progress,
 ) {
-  require migration.is_advance(from, run, event, to)
+  require comparison.is_advance(from, run, event, to)
 
-  claim if migration.could_finish(to, run) { migration.could_finish(from, run) }
+  claim if comparison.could_finish(to, run) { comparison.could_finish(from, run) }
 
-  names = migration.old_machine.names
+  names = comparison.old_machine.names
   prove every future: Future {
-    if migration.begins(names[to.old_id], future.events, run[to.done..]) {
-      migration.could_begin(names[from.old_id], run[from.done..])
+    if comparison.begins(names[to.old_id], future.events, run[to.done..]) {
+      comparison.could_begin(names[from.old_id], run[from.done..])
     }
   } by {
     longer = Future { events: [event] + future.events }
     prove longer.events[1..] == future.events
-    prove migration.begins(names[from.old_id], longer.events, run[from.done..])
+    prove comparison.begins(names[from.old_id], longer.events, run[from.done..])
   }
 }
 
 // If the search ran out, no events at all finish the run from anywhere that it found.
 proof fn nothing_finishes(
-  migration: Migration,
+  comparison: Comparison,
   found: [Progress],
   from: Progress,
   run: [Text],
   events: [Text],
 ) {
-  require found.has(from), every progress in found { migration.is_expanded(found, progress, run) }
+  require found.has(from), every progress in found { comparison.is_expanded(found, progress, run) }
   decreases events.size
 
-  claim not migration.begins(migration.old_machine.names[from.old_id], events, run[from.done..])
+  claim not comparison.begins(comparison.old_machine.names[from.old_id], events, run[from.done..])
 
-  old_state = migration.old_machine.names[from.old_id]
-  if migration.begins(old_state, events, run[from.done..]) {
+  old_state = comparison.old_machine.names[from.old_id]
+  if comparison.begins(old_state, events, run[from.done..]) {
     event = events[0]
-    meaning = migration.rulebook.meaning(old_state, event)
+    meaning = comparison.rulebook.meaning(old_state, event)
     to = Progress {
-      old_id: migration.old_machine.moves[from.old_id][event],
+      old_id: comparison.old_machine.moves[from.old_id][event],
       done: min(from.done + meaning.size, run.size),
     }
 
-    prove migration.is_advance(from, run, event, to)
-    prove migration.advance(from, run, event) == to
-    prove migration.begins(migration.old_machine.names[to.old_id], events[1..], run[to.done..])
-    nothing_finishes(migration, found, to, run, events[1..])
+    prove comparison.is_advance(from, run, event, to)
+    prove comparison.advance(from, run, event) == to
+    prove comparison.begins(comparison.old_machine.names[to.old_id], events[1..], run[to.done..])
+    nothing_finishes(comparison, found, to, run, events[1..])
   }
 }
 
-proof fn nothing_is_found_twice(migration: Migration, found: Set<Progress>, run: [Text]) {
-  require every progress in found.keys() { migration.is_within(progress, run) }
+proof fn nothing_is_found_twice(comparison: Comparison, found: Set<Progress>, run: [Text]) {
+  require every progress in found.keys() { comparison.is_within(progress, run) }
 
-  claim found.size <= migration.old_machine.names.size * (run.size + 1)
+  claim found.size <= comparison.old_machine.names.size * (run.size + 1)
 
   pigeonhole_in_range(
     found.keys(),
     progress => progress.old_id * (run.size + 1) + progress.done,
     0,
-    migration.old_machine.names.size * (run.size + 1),
+    comparison.old_machine.names.size * (run.size + 1),
   )
 }

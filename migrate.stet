@@ -12,7 +12,7 @@ import ./rules {
   Rulebook, are_valid, is_first_bad_rule, meaning_by, translation_continues, translation_only_grows,
 }
 
-part differences, futures, steps, translated
+part changes, comparison, differences, futures, steps, translated
 
 pub type Machine = machine.Machine
 pub type Transition = machine.Transition
@@ -25,48 +25,20 @@ pub type BadRule = rules.BadRule
 pub type Migration {
   pub readonly old_machine: Machine,
   pub readonly new_machine: Machine,
-  // It's empty, except in the Migration that a TranslatedMigration keeps to itself.
-  internal readonly rulebook: Rulebook,
-  exploration: Exploration,
-  openers: Openers,
+  findings: Findings,
 }
-  claim @exploration.covers(@old_machine, @new_machine, @rulebook)
-  claim lists_openers(@openers, @old_machine, @rulebook)
+  claim @findings.are_about(@old_machine, @new_machine) and @findings.rulebook.is_empty()
 
 // Explores the two machines together, once. Every question after that is answered from the result.
 pub fn Migration.new(take old_machine: Machine, take new_machine: Machine) -> Migration {
   claim identical(result.old_machine, old old_machine)
   claim identical(result.new_machine, old new_machine)
-  claim result.has_no_rules()
 
-  Migration.explore(old_machine, new_machine, Rulebook.empty())
+  findings = Findings(old_machine, new_machine, Rulebook.empty())
+  Migration { old_machine, new_machine, findings }
 }
 
-fn Migration.explore(
-  take old_machine: Machine,
-  take new_machine: Machine,
-  take rulebook: Rulebook,
-) -> Migration {
-  claim identical(result.old_machine, old old_machine)
-  claim identical(result.new_machine, old new_machine)
-  claim identical(result.rulebook, old rulebook)
-
-  exploration = Exploration(old_machine, new_machine, rulebook)
-  openers = find_openers(old_machine, rulebook)
-  Migration { old_machine, new_machine, rulebook, exploration, openers }
-}
-
-// Each event stands for itself, as it does in every Migration that `Migration.new` makes.
-pub spec fn Migration.has_no_rules(self) -> Bool { @rulebook.is_empty() }
-
-pub spec fn Migration.translation(self, history: [Text]) -> [Text] {
-  @rulebook.translation(@old_machine, history)
-}
-
-// Where replaying a history's translation leads, or none if the new machine refuses it.
-pub spec fn Migration.outcome(self, history: [Text]) -> Str? {
-  @new_machine.state_after(@translation(history))
-}
+fn Migration.comparison(self) -> Comparison { Comparison(@old_machine, @new_machine, @findings) }
 
 // Where the cases in an old state belong.
 pub type Mapping =
@@ -90,14 +62,16 @@ pub fn Migration.mapping(self, old_state: Str) -> Mapping fails UnknownState {
   // However a case got here, the answer covers it. For :one, that means every history agrees.
   claim if succeeds {
     every history: List<Text> {
-      if @old_machine.state_after(history) == old_state { result.includes(@outcome(history)) }
+      if @old_machine.state_after(history) == old_state {
+        result.includes(@new_machine.state_after(history))
+      }
     }
   }
 
   // It lists nothing that can't happen, and only asks for a history when that matters.
   claim if succeeds {
     every outcome: Text? {
-      if result.includes(outcome) { @can_lead_to(old_state, outcome) }
+      if result.includes(outcome) { @comparison().can_lead_to(old_state, outcome) }
     }
   }
 
@@ -106,59 +80,20 @@ pub fn Migration.mapping(self, old_state: Str) -> Mapping fails UnknownState {
   }
 
   claim if succeeds and result is :depends_on_history(outcomes) {
-    @are_nearest_first(old_state, outcomes)
+    @comparison().are_nearest_first(old_state, outcomes)
   }
 
   old_id = @old_machine.ids.get(old_state) else fail UnknownState { name: old_state }
-  outcomes = @outcomes(old_id)
+  Mapping.of(@comparison().outcomes(old_id))
+}
+
+fn Mapping.of(take outcomes: List<Text?>) -> Mapping {
   match outcomes {
     [] => :unreachable
     [none] => :no_match
     [some(state)] => :one(state)
     else => :depends_on_history(outcomes)
   }
-}
-
-fn Migration.outcomes(self, old_id: StateId) -> List<Text?> {
-  proved require old_id < @old_machine.names.size
-  spec old_state = @old_machine.names[old_id]
-
-  claim are_distinct(result)
-  claim @are_nearest_first(old_state, result)
-  claim every outcome in result { @can_lead_to(old_state, outcome) }
-  claim every history: List<Text> {
-    if @old_machine.state_after(history) == old_state { result.has(@outcome(history)) }
-  } by {
-    history_is_visited(@exploration, @old_machine, @new_machine, @rulebook, history)
-  }
-
-  var outcomes = List<Text?>()
-  for new_id, index in @exploration.landings[old_id] {
-    proof path_leads_there(@exploration, @old_machine, @new_machine, @rulebook, index)
-    prove @leads_to(@exploration.path(index), old_state, @new_machine.name_of(new_id))
-    prove @can_lead_to(old_state, @new_machine.name_of(new_id))
-    outcomes.push(@new_machine.name_of(new_id))
-  }
-
-  // The outcomes are in the order of their visits, so an earlier one's path is no longer.
-  spec paired = @exploration.landings[old_id].entry_list()
-  prove outcomes.size == paired.size
-  prove every i, entry in paired { outcomes[i] == @new_machine.name_of(entry.key) }
-  prove every j in 0..outcomes.size {
-    every i in 0..j {
-      every history: List<Text> {
-        if @leads_to(history, old_state, outcomes[j]) {
-          @can_lead_within(history.size, old_state, outcomes[i])
-        }
-      }
-    }
-  } by {
-    history_is_visited(@exploration, @old_machine, @new_machine, @rulebook, history)
-    path_leads_there(@exploration, @old_machine, @new_machine, @rulebook, paired[i].value)
-    prove @leads_to(@exploration.path(paired[i].value), old_state, outcomes[i])
-  }
-
-  outcomes
 }
 
 // Returns a shortest history that leads to these two states, or none if no history does. With none
@@ -169,42 +104,13 @@ pub fn Migration.example_history(self, old_state: Str, new_state: Str?) -> List<
     if @leads_to(history, old_state, new_state) {
       result is some(found) and found.size <= history.size
     }
-  } by {
-    history_is_visited(@exploration, @old_machine, @new_machine, @rulebook, history)
   }
 
-  old_id = try @old_machine.ids.get(old_state)
-  new_id: StateId? = if new_state is some(name) { try @new_machine.ids.get(name) } else { none }
-  index = try @exploration.landings[old_id].get(new_id)
-  proof path_leads_there(@exploration, @old_machine, @new_machine, @rulebook, index)
-  @exploration.history(index)
+  @comparison().example_history(old_state, new_state)
 }
 
 pub spec fn Migration.leads_to(self, history: [Text], old_state: Str, new_state: Str?) -> Bool {
-  @old_machine.state_after(history) == old_state and @outcome(history) == new_state
-}
-
-spec fn Migration.can_lead_to(self, old_state: Str, new_state: Str?) -> Bool {
-  any history: List<Text> { @leads_to(history, old_state, new_state) }
-}
-
-// Whatever history leads to one of the outcomes, each earlier outcome has one that's no longer.
-spec fn Migration.are_nearest_first(self, old_state: Str, outcomes: [Text?]) -> Bool {
-  every j in 0..outcomes.size {
-    every i in 0..j {
-      every history: List<Text> {
-        if @leads_to(history, old_state, outcomes[j]) {
-          @can_lead_within(history.size, old_state, outcomes[i])
-        }
-      }
-    }
-  }
-}
-
-spec fn Migration.can_lead_within(self, size: Int, old_state: Str, new_state: Str?) -> Bool {
-  any history: List<Text> {
-    history.size <= size and @leads_to(history, old_state, new_state)
-  }
+  @old_machine.state_after(history) == old_state and @new_machine.state_after(history) == new_state
 }
 
 pub spec fn Mapping.includes(self, outcome: Str?) -> Bool {
@@ -242,7 +148,7 @@ BadCase is Shown {
 // Places a case by its whole history. If you know which old state the case is in, pass that too, so
 // that a history which ends somewhere else fails instead of putting the case in the wrong place.
 pub fn Migration.place(self, history: [Text], old_state: Str? = none) -> Placement fails BadCase {
-  claim succeeds == @is_good_record(history, old_state)
+  claim succeeds == is_good_record(@old_machine, history, old_state)
   claim if succeeds {
     match result {
       :placed(state) => @new_machine.state_after(history) == state
@@ -252,28 +158,28 @@ pub fn Migration.place(self, history: [Text], old_state: Str? = none) -> Placeme
   }
 
   // A bad record is blamed for what's really wrong with it.
-  claim if fails BadCase(problem) { @is_wrong_with(history, problem) }
+  claim if fails BadCase(problem) { is_wrong_with(@old_machine, history, problem) }
 
-  @check_record(history, old_state)
+  check_record(@old_machine, history, old_state)
   :placed(@new_machine.replay(history) catch refusal { return :refused(refusal) })
 }
 
-fn Migration.check_record(self, history: [Text], old_state: Str?) fails BadCase {
-  claim succeeds == @is_good_record(history, old_state)
-  claim if fails BadCase(problem) { @is_wrong_with(history, problem) }
+fn check_record(old_machine: Machine, history: [Text], old_state: Str?) fails BadCase {
+  claim succeeds == is_good_record(old_machine, history, old_state)
+  claim if fails BadCase(problem) { is_wrong_with(old_machine, history, problem) }
 
-  state = @old_machine.replay(history) catch refusal { fail :impossible_history(refusal) }
+  state = old_machine.replay(history) catch refusal { fail :impossible_history(refusal) }
   if old_state is some(recorded) and recorded != state { fail :history_ends_elsewhere(state) }
 }
 
-pub spec fn Migration.is_good_record(self, history: [Text], old_state: Str?) -> Bool {
-  reached = @old_machine.state_after(history)
+pub spec fn is_good_record(old_machine: Machine, history: [Text], old_state: Str?) -> Bool {
+  reached = old_machine.state_after(history)
   reached is not none and (old_state is none or old_state == reached)
 }
 
-pub spec fn Migration.is_wrong_with(self, history: [Text], problem: BadCase) -> Bool {
+pub spec fn is_wrong_with(old_machine: Machine, history: [Text], problem: BadCase) -> Bool {
   match problem {
-    :impossible_history(refusal) => @old_machine.first_refuses(history, refusal)
-    :history_ends_elsewhere(state) => @old_machine.state_after(history) == state
+    :impossible_history(refusal) => old_machine.first_refuses(history, refusal)
+    :history_ends_elsewhere(state) => old_machine.state_after(history) == state
   }
 }

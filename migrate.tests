@@ -3,9 +3,9 @@ import ./tests/samples { events, machine_of, rules_of }
 // Whether the old machine could begin the run from its start.
 fn begins(old_machine: Str, rules: Str, run: Str) -> Bool {
   new_machine = machine_of("s a s, s b s, s c s, s d s")
-  migration = TranslatedMigration(machine_of(old_machine), new_machine, rules_of(rules)).migration
+  migration = TranslatedMigration(machine_of(old_machine), new_machine, rules_of(rules))
   var begun = Begun()
-  migration.search_for(0, events(run), edit begun)
+  migration.comparison().search_for(0, events(run), edit begun)
 }
 
 test "a run may stop partway through a translation, or go on into the next" {

@@ -4,7 +4,7 @@ part of migrate
 
 // Lists them in the order in which a user is shown them. A loss is one old event, and a gain is a
 // run of new ones.
-fn Migration.steps(
+fn Comparison.steps(
   self,
   allowed_by: Version,
   old_id: StateId,
@@ -72,7 +72,7 @@ fn events_missing_from(
   steps
 }
 
-fn Migration.losses(self, old_id: StateId, new_id: StateId) -> List<List<Text>> {
+fn Comparison.losses(self, old_id: StateId, new_id: StateId) -> List<List<Text>> {
   proved require old_id < @old_machine.names.size and new_id < @new_machine.names.size
 
   claim are_distinct(result)
@@ -103,7 +103,7 @@ fn Migration.losses(self, old_id: StateId, new_id: StateId) -> List<List<Text>> 
   steps
 }
 
-fn Migration.gains(self, old_id: StateId, new_id: StateId, edit begun: Begun) -> List<List<Text>> {
+fn Comparison.gains(self, old_id: StateId, new_id: StateId, edit begun: Begun) -> List<List<Text>> {
   proved require old_id < @old_machine.names.size and new_id < @new_machine.names.size
   proved require @is_right_about(begun)
 
@@ -135,7 +135,7 @@ fn Migration.gains(self, old_id: StateId, new_id: StateId, edit begun: Begun) ->
 }
 
 // Adds the gains that are one event longer than a lead-in.
-fn Migration.add_gains(
+fn Comparison.add_gains(
   self,
   old_id: StateId,
   new_id: StateId,
@@ -186,7 +186,7 @@ fn Migration.add_gains(
 }
 
 // What may come before a gain's last event: nothing, or part of what an old event stands for.
-fn Migration.lead_ins(self, old_id: StateId) -> Set<List<Text>> {
+fn Comparison.lead_ins(self, old_id: StateId) -> Set<List<Text>> {
   proved require old_id < @old_machine.names.size
 
   claim every run: List<Text> {
@@ -222,7 +222,7 @@ fn Migration.lead_ins(self, old_id: StateId) -> Set<List<Text>> {
 }
 
 // The run is empty, or goes partway through the translation of an event that the state allows.
-pub spec fn Migration.is_lead_in(self, old_state: Str, run: [Text]) -> Bool {
+internal spec fn Comparison.is_lead_in(self, old_state: Str, run: [Text]) -> Bool {
   run.size == 0 or any event: Text {
     @old_machine.next(old_state, event) is not none
       and run.size < @rulebook.meaning(old_state, event).size
@@ -230,7 +230,7 @@ pub spec fn Migration.is_lead_in(self, old_state: Str, run: [Text]) -> Bool {
   }
 }
 
-spec fn Migration.is_step(
+spec fn Comparison.is_step(
   self,
   allowed_by: Version,
   old_id: StateId,
@@ -252,7 +252,7 @@ spec fn Migration.is_step(
 }
 
 // One event, which only that machine allows.
-spec fn Migration.is_plain_step(
+spec fn Comparison.is_plain_step(
   self,
   allowed_by: Version,
   old_id: StateId,
@@ -268,31 +268,31 @@ spec fn Migration.is_plain_step(
 }
 
 proof fn steps_without_rules(
-  migration: Migration,
+  comparison: Comparison,
   allowed_by: Version,
   old_id: StateId,
   new_id: StateId,
   step: [Text],
 ) {
-  require old_id < migration.old_machine.names.size and new_id < migration.new_machine.names.size
+  require old_id < comparison.old_machine.names.size and new_id < comparison.new_machine.names.size
 
-  spec old_state = migration.old_machine.names[old_id]
+  spec old_state = comparison.old_machine.names[old_id]
 
-  require every event, _ in migration.old_machine.moves[old_id] {
-    migration.rulebook.rule_for(old_state, event) is none
+  require every event, _ in comparison.old_machine.moves[old_id] {
+    comparison.rulebook.rule_for(old_state, event) is none
   }
 
-  claim migration.is_step(allowed_by, old_id, new_id, step)
-    == migration.is_plain_step(allowed_by, old_id, new_id, step)
+  claim comparison.is_step(allowed_by, old_id, new_id, step)
+    == comparison.is_plain_step(allowed_by, old_id, new_id, step)
 
   if step.size == 1 {
     event = step[0]
     prove step == [event]
-    prove migration.new_machine.id_from(new_id, step) == migration.new_machine.step(new_id, event)
-    if migration.old_machine.moves[old_id].has(event) {
-      prove migration.begins(old_state, Future { events: step }.events, step)
+    prove comparison.new_machine.id_from(new_id, step) == comparison.new_machine.step(new_id, event)
+    if comparison.old_machine.moves[old_id].has(event) {
+      prove comparison.begins(old_state, Future { events: step }.events, step)
     } else {
-      prove every future: Future { not migration.begins(old_state, future.events, step) }
+      prove every future: Future { not comparison.begins(old_state, future.events, step) }
     }
   }
 }

@@ -6,7 +6,12 @@
 
 part of migrate
 
-pub type TranslatedMigration { internal readonly migration: Migration }
+pub type TranslatedMigration {
+  pub readonly old_machine: Machine,
+  pub readonly new_machine: Machine,
+  findings: Findings,
+}
+  claim @findings.are_about(@old_machine, @new_machine)
 
 // Checks the rules, and explores the two machines together, once.
 pub fn TranslatedMigration.new(
@@ -19,20 +24,21 @@ pub fn TranslatedMigration.new(
     is_first_bad_rule(old old_machine, old new_machine, rule_list, bad)
   }
 
-  claim if succeeds { identical(result.old_machine(), old old_machine) }
-  claim if succeeds { identical(result.new_machine(), old new_machine) }
+  claim if succeeds { identical(result.old_machine, old old_machine) }
+  claim if succeeds { identical(result.new_machine, old new_machine) }
   claim if succeeds {
     every state: Text, event: Text {
-      result.migration.rulebook.meaning(state, event) == meaning_by(rule_list, state, event)
+      result.comparison().rulebook.meaning(state, event) == meaning_by(rule_list, state, event)
     }
   }
 
-  rulebook = Rulebook(old_machine, new_machine, rule_list)
-  TranslatedMigration { migration: Migration.explore(old_machine, new_machine, rulebook) }
+  findings = Findings(old_machine, new_machine, Rulebook(old_machine, new_machine, rule_list))
+  TranslatedMigration { old_machine, new_machine, findings }
 }
 
-pub fn TranslatedMigration.old_machine(self) -> read Machine { @migration.old_machine }
-pub fn TranslatedMigration.new_machine(self) -> read Machine { @migration.new_machine }
+internal fn TranslatedMigration.comparison(self) -> Comparison {
+  Comparison(@old_machine, @new_machine, @findings)
+}
 
 // Lists the losses, which only `:old_machine` allows, or the gains, which only `:new_machine` does.
 // Shorter histories come first, and then a pair of states' shorter steps. Each step is listed once
@@ -42,13 +48,13 @@ pub fn TranslatedMigration.differences(
   allowed_by: Version,
   limit: Size? = none,
 ) -> List<TranslatedDifference> {
-  @migration.changes(allowed_by, limit)
+  @comparison().changes(allowed_by, limit)
 }
 
 // Whether there's no loss and no gain.
 pub fn TranslatedMigration.has_same_behavior(self) -> Bool {
   claim result == every allowed_by: Version, change: TranslatedDifference {
-    not @migration.is_change(allowed_by, change)
+    not @comparison().is_change(allowed_by, change)
   }
 
   @differences(:old_machine, limit: 1).is_empty()
@@ -58,34 +64,59 @@ pub fn TranslatedMigration.has_same_behavior(self) -> Bool {
 // Says where an old state's cases belong, judging by the translation of every history that can
 // reach it.
 pub fn TranslatedMigration.mapping(self, old_state: Str) -> Mapping fails UnknownState {
-  @migration.mapping(old_state)
+  claim succeeds == @old_machine.states().has(old_state)
+  claim if fails UnknownState(unknown) { unknown.name == old_state }
+
+  claim if succeeds {
+    every history: List<Text> {
+      if @old_machine.state_after(history) == old_state {
+        result.includes(@comparison().outcome(history))
+      }
+    }
+  }
+
+  claim if succeeds {
+    every outcome: Text? {
+      if result.includes(outcome) { @comparison().can_lead_to(old_state, outcome) }
+    }
+  }
+
+  claim if succeeds and result is :depends_on_history(outcomes) {
+    outcomes.size >= 2 and are_distinct(outcomes)
+  }
+
+  claim if succeeds and result is :depends_on_history(outcomes) {
+    @comparison().are_nearest_first(old_state, outcomes)
+  }
+
+  old_id = @old_machine.ids.get(old_state) else fail UnknownState { name: old_state }
+  Mapping.of(@comparison().outcomes(old_id))
 }
 
 // As for a Migration. The history is in old events, and none has fewer of those.
 pub fn TranslatedMigration.example_history(self, old_state: Str, new_state: Str?) -> List<Text>? {
-  @migration.example_history(old_state, new_state)
+  @comparison().example_history(old_state, new_state)
 }
 
 // Returns the new events that a history stands for, whether or not the new machine allows them. It
 // checks the case's record as `place` does.
 pub fn TranslatedMigration.translate(self, history: [Text], old_state: Str? = none) -> List<Text>
     fails BadCase {
-  claim succeeds == @migration.is_good_record(history, old_state)
-  claim if succeeds { result == @migration.translation(history) }
-  claim if fails BadCase(problem) { @migration.is_wrong_with(history, problem) }
+  claim succeeds == is_good_record(@old_machine, history, old_state)
+  claim if succeeds { result == @comparison().translation(history) }
+  claim if fails BadCase(problem) { is_wrong_with(@old_machine, history, problem) }
 
-  @migration.check_record(history, old_state)
-  old_machine = @migration.old_machine
+  check_record(@old_machine, history, old_state)
   var translation = List<Text>(), old_id: StateId = 0
   for at, event in history {
-    invariant old_machine.id_after(history[..at]) == old_id
-    invariant translation == @migration.translation(history[..at])
+    invariant @old_machine.id_after(history[..at]) == old_id
+    invariant translation == @comparison().translation(history[..at])
 
-    proof refusal_is_final(old_machine, history, at + 1)
+    proof refusal_is_final(@old_machine, history, at + 1)
     translation.extend(
-      @migration.rulebook.rule_for(old_machine.names[old_id], event) else history[at..at + 1]
+      @findings.rulebook.rule_for(@old_machine.names[old_id], event) else history[at..at + 1]
     )
-    old_id = old_machine.moves[old_id][event]
+    old_id = @old_machine.moves[old_id][event]
   }
 
   translation
@@ -110,48 +141,50 @@ pub fn TranslatedMigration.place(
   history: [Text],
   old_state: Str? = none,
 ) -> TranslatedPlacement fails BadCase {
-  claim succeeds == @migration.is_good_record(history, old_state)
+  claim succeeds == is_good_record(@old_machine, history, old_state)
   claim if succeeds {
     match result {
-      :placed(state) => @migration.outcome(history) == state
+      :placed(state) => @comparison().outcome(history) == state
       :refused(refusal) =>
-        @migration.outcome(history) is none and @migration.first_refuses(history, refusal)
+        @comparison().outcome(history) is none and @comparison().first_refuses(history, refusal)
     }
   }
 
-  claim if fails BadCase(problem) { @migration.is_wrong_with(history, problem) }
+  claim if fails BadCase(problem) { is_wrong_with(@old_machine, history, problem) }
 
-  @migration.check_record(history, old_state)
-  old_machine = @migration.old_machine
-  new_machine = @migration.new_machine
+  check_record(@old_machine, history, old_state)
   var old_id: StateId = 0, new_id: StateId = 0
   for at, old_event in history {
-    invariant old_machine.id_after(history[..at]) == old_id
-    invariant new_machine.id_after(@migration.translation(history[..at])) == new_id
+    invariant @old_machine.id_after(history[..at]) == old_id
+    invariant @new_machine.id_after(@comparison().translation(history[..at])) == new_id
 
-    proof refusal_is_final(old_machine, history, at + 1)
+    proof refusal_is_final(@old_machine, history, at + 1)
     meaning =
-      @migration.rulebook.rule_for(old_machine.names[old_id], old_event) else history[at..at + 1]
+      @findings.rulebook.rule_for(@old_machine.names[old_id], old_event) else history[at..at + 1]
     for done, new_event in meaning {
-      invariant new_machine.id_after(@migration.translation(history[..at]) + meaning[..done])
+      invariant @new_machine.id_after(@comparison().translation(history[..at]) + meaning[..done])
         == new_id
 
-      new_id = new_machine.moves[new_id].get(new_event) else {
-        proof refusal_ends_the_case(@migration, history, at, done)
-        new_state = new_machine.names[new_id]
+      new_id = @new_machine.moves[new_id].get(new_event) else {
+        proof refusal_ends_the_case(@comparison(), history, at, done)
+        new_state = @new_machine.names[new_id]
         return :refused(TranslatedRefusal { at, old_event, new_state, new_event })
       }
     }
 
-    old_id = old_machine.moves[old_id][old_event]
+    old_id = @old_machine.moves[old_id][old_event]
   }
 
-  :placed(new_machine.names[new_id])
+  :placed(@new_machine.names[new_id])
 }
 
 // The new machine allows the history's translation up to the refusal's new event, which is among
 // those that its old event stands for.
-pub spec fn Migration.first_refuses(self, history: [Text], refusal: TranslatedRefusal) -> Bool {
+internal spec fn Comparison.first_refuses(
+  self,
+  history: [Text],
+  refusal: TranslatedRefusal,
+) -> Bool {
   if history.get(refusal.at) != refusal.old_event { return false }
   earlier = history[..refusal.at]
   old_state = @old_machine.state_after(earlier) else return false
@@ -162,26 +195,26 @@ pub spec fn Migration.first_refuses(self, history: [Text], refusal: TranslatedRe
   }
 }
 
-proof fn refusal_ends_the_case(migration: Migration, history: [Text], at: Int, done: Int) {
-  require 0 <= at < history.size, migration.old_machine.allows(history[..at])
+proof fn refusal_ends_the_case(comparison: Comparison, history: [Text], at: Int, done: Int) {
+  require 0 <= at < history.size, comparison.old_machine.allows(history[..at])
 
-  spec meaning = migration.rulebook.meaning(
-    migration.old_machine.state_after(history[..at]) else "",
+  spec meaning = comparison.rulebook.meaning(
+    comparison.old_machine.state_after(history[..at]) else "",
     history[at],
   )
 
   require 0 <= done < meaning.size
 
-  spec refused = migration.translation(history[..at]) + meaning[..done + 1]
+  spec refused = comparison.translation(history[..at]) + meaning[..done + 1]
 
-  require not migration.new_machine.allows(refused)
+  require not comparison.new_machine.allows(refused)
 
-  claim migration.outcome(history) is none
+  claim comparison.outcome(history) is none
 
-  translation_only_grows(migration.rulebook, migration.old_machine, history, at + 1)
+  translation_only_grows(comparison.rulebook, comparison.old_machine, history, at + 1)
   prove history[..at + 1][..at] == history[..at]
-  prove migration.translation(history[..at + 1]) == migration.translation(history[..at]) + meaning
-  prove refused.is_prefix_of(migration.translation(history[..at + 1]))
-  prove refused.is_prefix_of(migration.translation(history))
-  refusal_is_final(migration.new_machine, migration.translation(history), refused.size)
+  prove comparison.translation(history[..at + 1]) == comparison.translation(history[..at]) + meaning
+  prove refused.is_prefix_of(comparison.translation(history[..at + 1]))
+  prove refused.is_prefix_of(comparison.translation(history))
+  refusal_is_final(comparison.new_machine, comparison.translation(history), refused.size)
 }

@@ -11,7 +11,7 @@ test "each state keeps its name if an event is renamed, or an inserted one is co
   ]
 
   for migration in migrations {
-    for state in migration.old_machine().states() { expect migration.mapping(state) == :one(state) }
+    for state in migration.old_machine.states() { expect migration.mapping(state) == :one(state) }
   }
 }
 
@@ -21,7 +21,7 @@ test "the states on both sides of a dropped event have the same match" {
 
 test "a case waits at an inserted step that's still to do" {
   migration = inserted_legal("clear: sign clear, reject in finance: sign reject")
-  for state in migration.old_machine().states() {
+  for state in migration.old_machine.states() {
     expect migration.mapping(state) == :one(if state == "finance" { "legal" } else { state })
   }
 }

@@ -147,7 +147,7 @@ fn Model.check_every_answer(self) {
 
   var outcomes: List<Text?> = [none]
   for name in state_names { outcomes.push(name) }
-  for state in migration.old_machine().states() {
+  for state in migration.old_machine.states() {
     expect migration.mapping(state) == expected_mapping(runs, state)
     for outcome in outcomes {
       first = runs.first_where(run => run.old_state == state and run.new_state == outcome)
