@@ -15,12 +15,7 @@ pub data TranslatedDifference {
 // Lists the losses or the gains, shortest history first.
 fn Comparison.changes(self, allowed_by: Version, limit: Size?) -> List<TranslatedDifference> {
   claim every change in result { @is_change(allowed_by, change) }
-  claim every j in 0..result.size {
-    every i in 0..j {
-      result[i].history.size <= result[j].history.size and not result[i].has_place_of(result[j])
-    }
-  }
-
+  claim are_listed_in_order(result)
   claim if limit is some(most) { result.size <= most }
 
   // Each loss or gain is listed, by a history that's no longer, unless the list is full.
@@ -150,6 +145,15 @@ internal spec fn Comparison.parts_by(
   }
 }
 
+// Shorter histories come first, and no place is listed twice.
+internal spec fn are_listed_in_order(changes: [TranslatedDifference]) -> Bool {
+  every j in 0..changes.size {
+    every i in 0..j {
+      changes[i].history.size <= changes[j].history.size and not changes[i].has_place_of(changes[j])
+    }
+  }
+}
+
 internal spec fn accounts_for(
   changes: [TranslatedDifference],
   limit: Size?,
@@ -233,4 +237,65 @@ spec fn parting_of(
     comparison.new_machine.ids[change.new_state]
   ]
   Parting { index, step: change.step }
+}
+
+// Gains are only looked for near each pair of states, but that's enough. If there's none, and a run
+// follows some old events' translation up to its last event, that event is expected too.
+internal proof fn departure_is_a_gain(
+  comparison: Comparison,
+  history: [Text],
+  old_state: Text,
+  events: [Text],
+  run: List<Text>,
+) {
+  require every change: TranslatedDifference { not comparison.is_change(:new_machine, change) }
+  require 0 < run.size <= Size.max_items(), comparison.old_machine.state_after(history) == old_state
+  require comparison.new_machine.allows(comparison.translation(history) + run)
+  require comparison.begins(old_state, events, run[..run.size - 1])
+  decreases events.size
+
+  claim comparison.could_begin(old_state, run)
+
+  old_machine = comparison.old_machine
+  new_machine = comparison.new_machine
+  old_id = old_machine.ids[old_state]
+  replay_continues(new_machine, comparison.translation(history), run)
+  if comparison.is_lead_in(old_state, run[..run.size - 1]) {
+    history_is_visited(
+      comparison.exploration, old_machine, new_machine, comparison.rulebook, history,
+    )
+    new_id = new_machine.id_after(comparison.translation(history))
+    index = comparison.exploration.landings[old_id][new_id]
+    path_leads_there(comparison.exploration, old_machine, new_machine, comparison.rulebook, index)
+    step_is_change(comparison, :new_machine, history, run)
+    step_is_change(comparison, :new_machine, comparison.exploration.path(index), run)
+    if new_machine.name_of(new_id) is some(new_state) {
+      prove not comparison.is_change(:new_machine, TranslatedDifference {
+        history: comparison.exploration.path(index),
+        step: run,
+        old_state,
+        new_state,
+      })
+    }
+  } else {
+    event = events[0]
+    meaning = comparison.rulebook.meaning(old_state, event)
+    next_id = old_machine.moves[old_id][event]
+    prove meaning.size < run.size and meaning == run[..meaning.size]
+    rest = run[meaning.size..]
+    translation_continues(comparison.rulebook, old_machine, new_machine, history, event)
+    prove comparison.translation(history + [event]) + rest == comparison.translation(history) + run
+    prove comparison.begins(old_machine.names[next_id], events[1..], rest[..rest.size - 1])
+    departure_is_a_gain(
+      comparison,
+      history + [event],
+      old_machine.names[next_id],
+      events[1..],
+      rest,
+    )
+    finishing_carries_back(comparison, Progress { old_id, done: 0 }, run, event, Progress {
+      old_id: next_id,
+      done: meaning.size,
+    })
+  }
 }

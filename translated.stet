@@ -48,6 +48,13 @@ pub fn TranslatedMigration.differences(
   allowed_by: Version,
   limit: Size? = none,
 ) -> List<TranslatedDifference> {
+  claim every change in result { @comparison().is_change(allowed_by, change) }
+  claim are_listed_in_order(result)
+  claim if limit is some(most) { result.size <= most }
+  claim every other: TranslatedDifference {
+    if @comparison().is_change(allowed_by, other) { accounts_for(result, limit, other) }
+  }
+
   @comparison().changes(allowed_by, limit)
 }
 
@@ -95,6 +102,13 @@ pub fn TranslatedMigration.mapping(self, old_state: Str) -> Mapping fails Unknow
 
 // As for a Migration. The history is in old events, and none has fewer of those.
 pub fn TranslatedMigration.example_history(self, old_state: Str, new_state: Str?) -> List<Text>? {
+  claim if result is some(history) { @comparison().leads_to(history, old_state, new_state) }
+  claim every history: List<Text> {
+    if @comparison().leads_to(history, old_state, new_state) {
+      result is some(found) and found.size <= history.size
+    }
+  }
+
   @comparison().example_history(old_state, new_state)
 }
 

@@ -1,7 +1,18 @@
 // proved.stet proves this for whatever meets its own definition of a renaming. These are made
 // without that definition, and are put through the calls that a user makes.
-import migrate { Migration, Version }
-import ./drawn { Drawing, Naming }
+import migrate { Migration, Rule, TranslatedMigration, Version }
+import ./drawn { Arrow, Drawing, Letter, Naming, Slot, event_names }
+
+fn reachable_in(drawing: Drawing) -> Set<Slot> {
+  var reachable = Set.of([drawing.start])
+  for _ in drawing.arrows {
+    for arrow in drawing.arrows {
+      if reachable.has(arrow.from) { reachable.add(arrow.to) }
+    }
+  }
+
+  reachable
+}
 
 test "a machine under other names, listed in another order, is no change" (
   drawing: Drawing,
@@ -13,14 +24,32 @@ test "a machine under other names, listed in another order, is no change" (
   expect migration.has_same_behavior()
   for version in Version.all { expect migration.differences(version) == [] }
 
-  var reachable = Set.of([before.start])
-  for _ in before.arrows {
-    for arrow in before.arrows {
-      if reachable.has(arrow.from) { reachable.add(arrow.to) }
-    }
+  for slot in reachable_in(before) {
+    expect migration.mapping(before.name_of(slot)) == :one(after.name_of(slot))
   }
+}
 
-  for slot in reachable {
+// The events take each other's names, so a rule that was applied twice would show.
+test "renaming the events too is no change, given a rule for each" (
+  drawing: Drawing,
+  naming: Naming,
+  shift: Letter,
+  by_state: Bool,
+) {
+  before = drawing.without_conflicts()
+  arrows = before.arrows.map(arrow => Arrow { ..arrow, event: (arrow.event + shift) % 4 })
+  after = Drawing { naming, start: before.start, arrows: arrows.reversed() }
+  rule_list = before.arrows.map(
+    arrow => Rule(
+      event_names[arrow.event],
+      [event_names[(arrow.event + shift) % 4]],
+      if by_state { before.name_of(arrow.from) } else { none },
+    )
+  )
+
+  migration = TranslatedMigration(before.rules().machine(), after.rules().machine(), rule_list)
+  expect migration.has_same_behavior()
+  for slot in reachable_in(before) {
     expect migration.mapping(before.name_of(slot)) == :one(after.name_of(slot))
   }
 }
