@@ -81,17 +81,29 @@ spec fn loss_within(comparison: Comparison, history: List<Text>) -> TranslatedDi
 // some old history's translation.
 pub proof fn no_gain_allows_nothing_new(migration: TranslatedMigration, run: List<Text>) {
   require run.size <= Size.max_items(), migration.new_machine.allows(run)
+
+  claim if migration.differences(:new_machine).is_empty() {
+    migration.comparison().could_begin(migration.old_machine.start(), run)
+  }
+
+  run_is_begun(migration.comparison(), run)
+}
+
+proof fn run_is_begun(comparison: Comparison, run: List<Text>) {
+  require run.size <= Size.max_items(), comparison.new_machine.allows(run)
   decreases run.size
 
-  spec comparison = migration.comparison()
-  spec start = migration.old_machine.start()
+  spec start = comparison.old_machine.start()
+  spec has_no_gain = every gain: TranslatedDifference {
+    not comparison.is_change(:new_machine, gain)
+  }
 
-  claim if migration.differences(:new_machine).is_empty() { comparison.could_begin(start, run) }
+  claim if has_no_gain { comparison.could_begin(start, run) }
 
   if run.size == 0 {
     prove comparison.begins(start, Future { events: [] }.events, run)
-  } else if every gain: TranslatedDifference { not comparison.is_change(:new_machine, gain) } {
-    no_gain_allows_nothing_new(migration, run[..run.size - 1])
+  } else if has_no_gain {
+    run_is_begun(comparison, run[..run.size - 1])
     prove every future: Future {
       if comparison.begins(start, future.events, run[..run.size - 1]) {
         comparison.could_begin(start, run)
