@@ -67,6 +67,71 @@ Behavior is only what's allowed and refused. Two final states that allow nothing
 revision that sends "approve" to "rejected" and "reject" to "approved" counts as a renaming. Only
 `mapping` shows it. To have it reported, give each final state an event of its own.
 
+## When events change too
+Give a `TranslatedMigration` a list of rules, each of which says what an old event stands for: one new
+event, none, or several in order. An event with no rule stands for itself, and rules never apply to their
+own results. A history's *translation* is what its events stand for, in order.
+
+```stet
+import flows/migrate { Machine, Rule, Transition, TranslatedMigration }
+
+test "purchases skip triage, and go to legal before they're paid" {
+  old_process = Machine("draft", [
+    Transition("draft", "submit", "triage"),
+    Transition("triage", "accept", "manager"),
+    Transition("manager", "approve", "finance"),
+    Transition("finance", "clear", "paid"),
+  ])
+
+  new_process = Machine("draft", [
+    Transition("draft", "send", "manager"),
+    Transition("manager", "approve", "legal"),
+    Transition("legal", "sign", "finance"),
+    Transition("legal", "veto", "closed"),
+    Transition("finance", "clear", "paid"),
+  ])
+
+  migration = TranslatedMigration(old_process, new_process, [
+    Rule("submit", ["send"]),                            // It was renamed.
+    Rule("accept", []),                                  // It was dropped.
+    Rule("clear", ["sign", "clear"], state: "finance"),  // What's been paid counts as signed.
+  ])
+
+  // Histories stay in old events. A purchase that's not yet paid still has to be signed.
+  history: List<Text> = ["submit", "accept", "approve"]
+  expect migration.mapping("finance") == :one("legal")
+  expect migration.place(history, old_state: "finance") == :placed("legal")
+  expect migration.translate(history) == ["send", "approve"]
+
+  // Nothing is lost, but such a purchase can now be vetoed.
+  expect migration.differences(:old_machine) == []
+  gain = migration.differences(:new_machine)[0]
+  expect gain.history == history and gain.step == ["veto"]
+}
+```
+
+**A rule for several events counts a step as done that nobody did.** Above, every paid purchase's
+translation says "sign", though legal never saw it. `Rule("approve", ["approve", "sign"])` would go
+further, and let every approved purchase be paid unsigned. If an inserted step still has to be done, put it
+in the rule for the event that follows it, as above.
+
+It has the same calls as a `Migration`, and all of them follow translations. Histories that you pass or
+are given are in old events, and so are their lengths and positions. These calls are new or say more:
+
+| Call | What it does |
+|-|-|
+| `Rule(event, stands_for, state)` | The state is optional. It limits the rule to the old state that the event leaves, and there the rule wins over a general one. |
+| `TranslatedMigration(old_machine, new_machine, rules)` | Fails with a `BadRule` that has the first bad `rule`, its index `at`, and the first `problem` of these: `:no_such_old_event` (anywhere, or in the rule's state), `:no_such_new_event(event)`, or it `:disagrees` with an earlier rule for the same event and state. Exact repeats are harmless. |
+| `place(history, old_state)` | A refusal has the `old_event` and its index `at`, and the `new_event` and the `new_state` that refused it. |
+| `translate(history, old_state)` | Returns the translation, to store with the moved case, even if the new machine refuses it. It fails as `place` does. |
+| `differences(allowed_by, limit)` | Lists the losses for `:old_machine`, or the gains for `:new_machine`. Each has a `history`, the `old_state` and `new_state` that it leads to, and a `step`. A step is listed once for each pair of states. Shorter histories come first, and then a pair's shorter steps. |
+| `has_same_behavior()` | Says whether there's no loss and no gain. |
+
+A *loss*'s step is one old event, which the old state allows, but whose translation the new machine refuses
+from there. A *gain*'s step is a run of new events that the new machine allows from there, but that doesn't
+begin the translation of anything that the old machine could go on to do. It's one event, or else goes
+partway through the translation of an event that the old state allows, and then departs by one event.
+
 ## Cost
 Time and memory grow with the pairs of an old and a new state that some history leads to. For a
 revision, that's usually about the number of states. At worst it's the product of the two counts.
@@ -76,6 +141,13 @@ such states took 1.3 s, for a million pairs. Placing 100,000 cases of 100 events
 
 Each pair can differ on every event, and each difference holds its whole sequence, so give a `limit` if
 the machines are large and far apart. The search stops there, and `has_same_behavior` stops at the first.
+
+With a rule for each of the 10 events, exploring the 100,000 renamed states took 0.6 s, and finding that
+they have the same behavior 0.7 s. Placing or translating the 100,000 cases took 0.7 s. Where a rule
+applies, each run that might be a gain takes a search through the old events that could stand for it,
+and past those that stand for nothing. A chain of a million dropped events took 0.5 s. The time at one
+pair grows with the square of a rule's length, and of the number of its events whose translations start
+alike. With 3,000 of either, it took 0.3 s.
 
 ## What's proved
 These hold for all machines, and histories of any length.
@@ -103,6 +175,19 @@ These hold for all machines, and histories of any length.
   been given (proved.stet).
 - `has_same_behavior` is true exactly when the machines allow the same sequences.
 - `example_history` finds a history whenever there is one, and none is shorter.
+- With rules, all that's said here of placing, mapping and examples holds of each history's translation.
+  A refusal also gives the old event that the refused one came from, and that event's position.
+  `translate` returns that translation, and fails just as `place` does.
+- A list of rules is refused exactly when one is bad, with the first such rule and its first problem.
+  Otherwise each event stands for what its state's rule says, or else its general rule, or else itself.
+- Every loss and gain is real, and they come by the length of their histories. Each step is listed once
+  for each pair of states, by a shortest history. With no `limit` none is left out, and a limit leaves
+  out none that's nearer than one that's listed. `has_same_behavior` is true exactly when there are none.
+- If there's no loss, every case is placed. If there's no gain, all that the new machine allows is the
+  start of some old history's translation (proved_rules.stet).
+- Renaming events one for one, with rules that say so, gives a machine and rules that are accepted, and
+  no loss or gain, even if states are renamed too. Each reachable state maps to its new name, and each
+  case is placed there (proved_rules.stet).
 - Every call ends, and none panics, given enough memory.
 
 The proofs stop at what you pass in. `place` checks on every call that a history is possible, and
@@ -110,7 +195,8 @@ ends in the recorded state if you give one, but it can't know that it's what rea
 
 ## What's only tested
 - Which of several equally short sequences is chosen, and the order of equally near differences and
-  outcomes. [NOTES.md](NOTES.md) has the rule. A limit follows that order too.
+  outcomes. [NOTES.md](NOTES.md) has the rule. A limit follows that order too. That includes a
+  pair's shorter runs coming before its longer ones.
 - The wording of messages, and the demo's report.
 - That large machines stay cheap, and that a limit saves the work of finding the rest. These
   tests only catch a gross slowdown. The times under Cost were measured by hand.
@@ -120,3 +206,6 @@ machines of up to five states and four events. These vary in their names, start 
 transitions, and have repeated and conflicting transitions. The calls have limits, unknown states and
 wrong recorded states. On machines of three states and two events, the model tries every history that's
 short enough to reach anything new.
+
+The model has rules too: good and bad ones, general or for a state, that stand for up to three events.
+It finds gains by trying every run of up to four new events against their definition.

@@ -1,5 +1,6 @@
 // Compares two versions of a state machine by behavior, and works out where running cases can
-// continue in the new one.
+// continue in the new one. If the revision changes events too, use a TranslatedMigration, which
+// takes rules for what the old ones stand for.
 
 pub module
 

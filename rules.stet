@@ -4,6 +4,9 @@ import ./machine { Machine, StateId, replay_continues }
 
 // An old event stands for these new events, in order. With a state, that's only so when the event
 // leaves that old state, and there it wins over a rule that has none.
+//
+// A rule for several events counts a step as done that nobody did, for each case that's past the
+// event.
 pub data Rule { event: Text, stands_for: List<Text>, state: Text? = none }
 
 pub fn Rule.new(take event: Text, take stands_for: List<Text>, take state: Text? = none) -> Rule {
