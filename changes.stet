@@ -68,15 +68,9 @@ fn Comparison.partings(self, allowed_by: Version, limit: Size?) -> List<Parting>
 
   var found = List<Parting>(), begun = Begun()
   for index, visit in @exploration.visits {
-    invariant @is_right_about(begun)
-    invariant if limit is some(most) { found.size <= most }
     invariant every parting in found { parting.index < index and @parts_at(allowed_by, parting) }
     invariant every parting: Parting {
       if parting.index < index and @parts_at(allowed_by, parting) { found.has(parting) }
-    }
-
-    invariant every j in 0..found.size {
-      every i in 0..j { found[i].index <= found[j].index and found[i] != found[j] }
     }
 
     new_id = visit.new_id else continue
@@ -200,7 +194,6 @@ proof fn step_is_change(
 
   replay_continues(comparison.new_machine, comparison.translation(history), step)
   if step.size == 1 {
-    prove step == [step[0]]
     translation_continues(
       comparison.rulebook,
       comparison.old_machine,

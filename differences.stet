@@ -55,14 +55,10 @@ pub fn Migration.differences(self, allowed_by: Version, limit: Size? = none) -> 
     found.push(Difference { events: history + step, old_state, new_state })
   }
 
-  prove every i in 0..found.size { all[i].step.size == 1 and @is_real(allowed_by, found[i]) } by {
-    changes_without_rules(self, allowed_by, found[i], all[i])
-  }
+  prove every i in 0..found.size { all[i].step.size == 1 and @is_real(allowed_by, found[i]) }
 
   prove every j in 0..found.size {
     every i in 0..j { not at_same_place(found[i], found[j]) }
-  } by {
-    prove all[i].step == [all[i].step[0]] and all[j].step == [all[j].step[0]]
   }
 
   prove every other: Difference {
@@ -149,7 +145,6 @@ proof fn changes_without_rules(
   }
 
   if step.size == 1 {
-    prove difference.events[..history.size] == history and difference.events.last() == step[0]
     prove migration.old_machine.id_after(difference.events)
       == migration.old_machine.step(migration.old_machine.id_after(history), step[0])
     prove migration.new_machine.id_after(difference.events)

@@ -88,7 +88,6 @@ fn Exploration.expand(
     invariant @is_sound(old_machine, new_machine, rulebook)
       and @is_indexed()
       and @is_nearest_first()
-    invariant (old @visits).is_prefix_of(@visits)
     invariant every visit in @visits { visit.depth <= depth }
     invariant every done, target in exits {
       _rest.has(done)
@@ -279,7 +278,6 @@ pub proof fn history_is_visited(
     earlier = history[..history.size - 1]
     history_is_visited(found, old_machine, new_machine, rulebook, earlier)
     translation_continues(rulebook, old_machine, new_machine, earlier, event)
-    prove history == earlier + [event]
   }
 }
 

@@ -258,8 +258,6 @@ spec fn Comparison.is_expanded(self, found: [Progress], from: Progress, run: [Te
 
 proof fn empty_run_is_begun(comparison: Comparison, old_state: Text) {
   claim comparison.could_begin(old_state, [])
-
-  prove comparison.begins(old_state, Future { events: [] }.events, [])
 }
 
 proof fn finishing_carries_back(
@@ -307,9 +305,6 @@ proof fn nothing_finishes(
       done: min(from.done + meaning.size, run.size),
     }
 
-    prove comparison.is_advance(from, run, event, to)
-    prove comparison.advance(from, run, event) == to
-    prove comparison.begins(comparison.old_machine.names[to.old_id], events[1..], run[to.done..])
     nothing_finishes(comparison, found, to, run, events[1..])
   }
 }

@@ -130,11 +130,7 @@ internal fn Machine.events(self) -> Set<Text> {
   claim every event: Text { result.has(event) == @has_event(event) }
 
   var events = Set<Text>()
-  for id, exits in @moves {
-    invariant every event: Text {
-      events.has(event) == any earlier in 0..id { @moves[earlier].has(event) }
-    }
-
+  for exits in @moves {
     for event, _ in exits { events.add(event) }
   }
 
@@ -180,8 +176,6 @@ internal fn Machine.ranks(self, id: StateId, events: [Text]) -> List<Int> {
 
   var ranks = List<Int>(), reached = id
   for event in events {
-    invariant reached < @names.size
-
     ranks.push(@moves[reached].position(event) else break)
     reached = @moves[reached][event]
   }

@@ -82,7 +82,7 @@ spec fn loss_within(comparison: Comparison, history: List<Text>) -> TranslatedDi
 pub proof fn no_gain_allows_nothing_new(migration: TranslatedMigration, run: List<Text>) {
   require run.size <= Size.max_items(), migration.new_machine.allows(run)
 
-  claim if migration.differences(:new_machine).is_empty() {
+  claim if migration.differences(:new_machine) returns gains and gains.is_empty() {
     migration.comparison().could_begin(migration.old_machine.start(), run)
   }
 
@@ -100,9 +100,7 @@ proof fn run_is_begun(comparison: Comparison, run: List<Text>) {
 
   claim if has_no_gain { comparison.could_begin(start, run) }
 
-  if run.size == 0 {
-    prove comparison.begins(start, Future { events: [] }.events, run)
-  } else if has_no_gain {
+  if run.size > 0 and has_no_gain {
     run_is_begun(comparison, run[..run.size - 1])
     prove every future: Future {
       if comparison.begins(start, future.events, run[..run.size - 1]) {
@@ -298,13 +296,6 @@ proof fn replays_alike(comparison: Comparison, names: Names, history: [Text]) {
   if history.last() is some(event) {
     earlier = history[..history.size - 1]
     replays_alike(comparison, names, earlier)
-    if comparison.old_machine.state_after(earlier) is some(state)
-        and comparison.old_machine.next(state, event) is not none {
-      prove comparison.translation(history)
-        == comparison.translation(earlier) + [names.events[event]]
-      prove comparison.translation(history)[..comparison.translation(earlier).size]
-        == comparison.translation(earlier)
-    }
   }
 }
 
@@ -319,12 +310,7 @@ proof fn nothing_changes(
   claim not comparison.is_change(allowed_by, change)
 
   replays_alike(comparison, names, change.history)
-  replays_alike(comparison, names, change.history + change.step)
   if comparison.is_change(:new_machine, change) {
-    prove change.step.size == 1
-    before = comparison.translation(change.history)
-    prove (before + change.step)[..before.size] == before
-    prove comparison.new_machine.next(change.new_state, change.step[0]) is not none
     prove every event: Text {
       if comparison.old_machine.next(change.old_state, event) is not none
           and names.events.get(event) == change.step[0] {

@@ -157,7 +157,6 @@ pub proof fn translation_continues(
       )
   }
 
-  prove (history + [event])[..history.size] == history
   if old_machine.state_after(history) is some(state) {
     replay_continues(new_machine, before, rulebook.meaning(state, event))
   }
@@ -176,7 +175,6 @@ pub proof fn translation_only_grows(
 
   if size < history.size {
     translation_only_grows(rulebook, old_machine, history[..history.size - 1], size)
-    prove history[..history.size - 1][..size] == history[..size]
   }
 }
 

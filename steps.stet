@@ -65,10 +65,6 @@ fn events_missing_from(
     if not refuser.has(event) { steps.push([event]) }
   }
 
-  prove every step: List<Text> {
-    if step.size == 1 { step == [step[0]] }
-  }
-
   steps
 }
 
@@ -287,12 +283,8 @@ proof fn steps_without_rules(
 
   if step.size == 1 {
     event = step[0]
-    prove step == [event]
-    prove comparison.new_machine.id_from(new_id, step) == comparison.new_machine.step(new_id, event)
     if comparison.old_machine.moves[old_id].has(event) {
       prove comparison.begins(old_state, Future { events: step }.events, step)
-    } else {
-      prove every future: Future { not comparison.begins(old_state, future.events, step) }
     }
   }
 }

@@ -226,9 +226,5 @@ proof fn refusal_ends_the_case(comparison: Comparison, history: [Text], at: Int,
   claim comparison.outcome(history) is none
 
   translation_only_grows(comparison.rulebook, comparison.old_machine, history, at + 1)
-  prove history[..at + 1][..at] == history[..at]
-  prove comparison.translation(history[..at + 1]) == comparison.translation(history[..at]) + meaning
-  prove refused.is_prefix_of(comparison.translation(history[..at + 1]))
-  prove refused.is_prefix_of(comparison.translation(history))
   refusal_is_final(comparison.new_machine, comparison.translation(history), refused.size)
 }
