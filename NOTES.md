@@ -1,10 +1,10 @@
 # Notes
 
 ## Open questions
-- **Which machine's list orders a pair's equally long gains?** The ticket says that ties work as
-  before, when a step was one event. We say the new machine's, at the first event where the runs
-  differ, since it's the one that allows them. The alternative is to go by the old events that the
-  runs start to translate, and by the new machine only for their last events.
+- **Should recent events place a case that's either in one new state or refused?** Some histories
+  that end with them may lead to one new state, while the new machine refuses the rest. Placing the case
+  would save fetching its archive, but could move one whose history is refused, against rule 1. So we say
+  it's undecided, and list that one state.
 
 ## Rules that must always hold
 1. A migrated case lands exactly where replaying its translated history in the new machine would put
@@ -15,6 +15,8 @@
 4. Every loss and gain that I'm shown is real.
 5. Without a limit, no loss or gain is missed. None has a shorter history than the first that I'm shown.
 6. A machine does just what its transitions say. One that's ambiguous is refused.
+7. A record that no history of the old machine could have left always fails, and no other does.
+8. Giving more of a case's events never adds a new state to those that it might be in.
 
 ## Other rules
 - Among equally short sequences, the order in which the transitions were listed decides, so the
@@ -28,3 +30,5 @@
 - A state's outcomes are in the order of their shortest histories.
 - A machine's states are its start and those that its transitions mention, in order of first mention.
 - A history that the old machine refuses is never placed, even if the new one would allow it.
+- Recent events are never taken for a case's whole history just because they could be. Every history
+  that ends with them in the case's state counts.
