@@ -8,10 +8,10 @@ import ./model {
   Run, after_all, all_runs, events_from, expected_mapping, first_refusal, meaning_of,
 }
 
-data Model { before: Rules, after: Rules, rule_list: List<Rule> }
+pub data Model { before: Rules, after: Rules, rule_list: List<Rule> }
 
 // Why a rule can't be added to the list.
-fn Model.problem_with(self, rule: Rule) -> RuleProblem? {
+pub fn Model.problem_with(self, rule: Rule) -> RuleProblem? {
   if not @before.transitions.any(
     t => t.event == rule.event and (rule.state else t.from) == t.from
   ) {
