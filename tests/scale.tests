@@ -130,3 +130,29 @@ test "a limit keeps a long process with a gain at every step cheap" {
   expect migration.differences(:new_machine, limit: 2).map(gain => gain.step.join(" "))
     == ["tick note0", "tick note1"]
 }
+
+// Replaying the events from every old state would take over a billion steps.
+test "a long run of recent events is only followed from where it could have begun" {
+  migration = Migration(ring(50_000), ring(2))
+  expect migration.place_by_recent(ticks(50_000), "s7") == :placed("s1")
+}
+
+// Replaying the rest of the events for each of the 50,000 pairs would too.
+test "archives that come to the same thing are followed once" {
+  reset = Transition("s0", "reset", "s0")
+  resets = List.filled_by(50_001, i => Transition("s{i}", "reset", "s0"))
+  migration = Migration(
+    Machine("s0", [Transition("s0", "tick", "s0"), reset]),
+    Machine("s0", chain(50_000) + resets),
+  )
+
+  // The archive may hold more ticks than the new machine allows.
+  expect migration.place_by_recent([reset.event] + ticks(50_000), "s0") == :undecided(["s50000"])
+}
+
+test "thousands of cases are placed by their recent events" {
+  migration = Migration(ring(1_000), ring(10))
+  for i in 0..5_000 {
+    expect migration.place_by_recent(ticks(i % 7), "s{i % 1_000}") == :placed("s{i % 10}")
+  }
+}
