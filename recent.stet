@@ -46,6 +46,8 @@ fn Comparison.place_by_recent(self, recent: [Text], old_state: Str) -> RecentPla
 // The outcomes of the histories that end with these events in this state. It finds the old states
 // where the events could have begun, and replays them from each pair that those are in.
 fn Comparison.outcomes_after(self, recent: [Text], old_id: StateId) -> Set<Text?> {
+  proved require old_id < @old_machine.names.size
+
   var indexes = Set<Size>()
   for origin in origins_of(@old_machine, recent, old_id) {
     for _, index in @exploration.landings[origin] { indexes.add(index) }
