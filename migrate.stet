@@ -40,7 +40,9 @@ pub fn Migration.new(take old_machine: Machine, take new_machine: Machine) -> Mi
   Migration { old_machine, new_machine, findings }
 }
 
-fn Migration.comparison(self) -> Comparison { Comparison(@old_machine, @new_machine, @findings) }
+internal fn Migration.comparison(self) -> Comparison {
+  Comparison(@old_machine, @new_machine, @findings)
+}
 
 // Where the cases in an old state belong.
 pub type Mapping =

@@ -203,7 +203,12 @@ pub spec fn is_possible_record(old_machine: Machine, recent: [Text], old_state: 
 }
 
 // Some history that could have left the record has this outcome.
-spec fn Comparison.might_lead_to(self, recent: [Text], old_state: Str, outcome: Str?) -> Bool {
+internal spec fn Comparison.might_lead_to(
+  self,
+  recent: [Text],
+  old_state: Str,
+  outcome: Str?,
+) -> Bool {
   any archived: List<Text> { @leads_to(archived + recent, old_state, outcome) }
 }
 
@@ -290,5 +295,42 @@ proof fn visits_follow_history(
       archived + earlier,
       event,
     )
+  }
+}
+
+// An archive and the first few recent events make another archive. That may be too long for a List,
+// so its visit's path stands in for it.
+internal proof fn events_can_be_archived(
+  comparison: Comparison,
+  recent: [Text],
+  count: Size,
+  old_state: Text,
+  new_state: Text,
+) {
+  require count <= recent.size
+
+  spec rest = recent[count..]
+
+  claim if comparison.might_lead_to(recent, old_state, new_state) {
+    comparison.might_lead_to(rest, old_state, new_state)
+  }
+
+  Comparison { exploration, old_machine, new_machine, rulebook, .. } = comparison
+  prove every archived: List<Text> {
+    if comparison.leads_to(archived + recent, old_state, new_state) {
+      comparison.might_lead_to(rest, old_state, new_state)
+    }
+  } by {
+    longer = archived + recent[..count]
+    prove longer + rest == archived + recent
+    replay_continues(old_machine, longer, rest)
+    history_is_visited(exploration, old_machine, new_machine, rulebook, longer)
+    history_is_visited(exploration, old_machine, new_machine, rulebook, longer + rest)
+    if comparison.visit_of(longer) is some(start) {
+      path_leads_there(exploration, old_machine, new_machine, rulebook, start)
+      visits_follow_history(comparison, start, longer, rest)
+      visits_follow_history(comparison, start, exploration.path(start), rest)
+      prove comparison.leads_to(exploration.path(start) + rest, old_state, new_state)
+    }
   }
 }
