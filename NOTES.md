@@ -30,5 +30,3 @@
 - A state's outcomes are in the order of their shortest histories.
 - A machine's states are its start and those that its transitions mention, in order of first mention.
 - A history that the old machine refuses is never placed, even if the new one would allow it.
-- Recent events are never taken for a case's whole history just because they could be. Every history
-  that ends with them in the case's state counts.

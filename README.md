@@ -35,6 +35,11 @@ test "large claims now go to a director" {
 
   // Where does this case go, which is in review?
   expect migration.place(["large"], old_state: "review") == :placed("director")
+
+  // And these, whose early history has been archived?
+  expect migration.place_by_recent(["approve"], old_state: "paid") == :placed("done")
+  expect migration.place_by_recent([], old_state: "review") == :undecided(["manager", "director"])
+  expect migration.place_by_recent(["withdraw"], old_state: "withdrawn") == :cannot_move
 }
 ```
 [demo/main.stet](demo/main.stet) is a whole program that prints a migration report.
@@ -52,6 +57,7 @@ otherwise *refuses* it. A case's *history* is all of its events so far. Names ar
 | `mapping(old_state)` | Says where that state's cases belong, as below. It fails if there's no such state. |
 | `example_history(old_state, new_state)` | Returns a shortest history that leads to both, if any does. With `none` as the new state, it's one that the new machine refuses. |
 | `place(history, old_state)` | Returns `:placed(new_state)`, or `:refused` with the event that the new machine refuses and its index, from 0. It fails if the old machine refuses the history, or if that doesn't lead to `old_state`. The state is optional, but passing it catches a history that ends in the wrong place. |
+| `place_by_recent(recent, old_state)` | Places a case by just the end of its history, [as below](#when-early-history-has-been-archived). |
 
 | Mapping | What it means | What to do |
 |-|-|-|
@@ -66,6 +72,26 @@ have lost or gained.
 Behavior is only what's allowed and refused. Two final states that allow nothing behave alike, so a
 revision that sends "approve" to "rejected" and "reject" to "approved" counts as a renaming. Only
 `mapping` shows it. To have it reported, give each final state an event of its own.
+
+## When early history has been archived
+`place_by_recent` takes a case's recent events and its old state. The events are the end of its history,
+in order and with no gaps. There may be none, or they may be all of it. The answer goes by every history
+that the old machine allows, and that ends with those events in that state.
+
+| Answer | What it means | What to do |
+|-|-|-|
+| `:placed(new_state)` | All of those histories lead there. | Move the case, with no need for its archive. |
+| `:undecided(new_states)` | They disagree. It lists just the new states that they lead to, once each, in the mapping's order. | Fetch the archive. More events never add a state to the list. |
+| `:cannot_move` | The new machine refuses them all. | Finish it under the old rules, or move it by hand. |
+
+**An undecided case may turn out not to move at all,** even if only one state is listed. That happens
+when the new machine refuses some of those histories.
+
+If you know that you have a whole history, use `place`. This call can't tell that nothing came before the
+events, so in a process that can return to its start, it may stay undecided.
+
+It fails with `UnknownState`, which has the `name`, if the old machine has no such state. Otherwise it
+fails with `ImpossibleRecord` if there's no such history.
 
 ## When events change too
 Give a `TranslatedMigration` a list of rules, each of which says what an old event stands for: one new
@@ -149,6 +175,13 @@ and past those that stand for nothing. A chain of a million dropped events took 
 pair grows with the square of a rule's length, and of the number of its events whose translations start
 alike. With 3,000 of either, it took 0.3 s.
 
+Nothing is prepared for `place_by_recent`, so the other calls don't pay for it. If it's given any events, it
+makes one pass over the old machine's transitions. Then each event takes a step for each old state and pair
+that the case could have been in just then, and for each transition into those states. With 10 events in
+each state, a case with 5 recent events took 5 µs among 100 renamed states, 30 µs among 1,000 and 32 ms
+among 100,000. With 100 recent events, it took 0.6 ms, 2 ms and 48 ms. Among the million pairs, 5 events
+took 3 ms and 100 took 52 ms.
+
 ## What's proved
 These hold for all machines, and histories of any length.
 - A machine has the start and the transitions that it was given, and no others. Its states are just
@@ -188,15 +221,25 @@ These hold for all machines, and histories of any length.
 - Renaming events one for one, with rules that say so, gives a machine and rules that are accepted, and
   no loss or gain, even if states are renamed too. Each reachable state maps to its new name, and each
   case is placed there (proved_rules.stet).
+- With or without rules, `place_by_recent` places a case exactly when every history that could have left
+  its record leads to one new state, and says that it can't move exactly when they're all refused.
+  Otherwise it lists the new states that they lead to, once each, and no others.
+- It fails exactly when no history could have left the record: with `UnknownState` and the name if that
+  isn't an old state, and otherwise with `ImpossibleRecord`.
+- However much of a history is archived, a case that it places is where `place` would put it, and one that
+  can't move is one that `place` refuses. More events never add a new state to those that a case might
+  be in (proved_recent.stet).
 - Every call ends, and none panics, given enough memory.
 
 The proofs stop at what you pass in. `place` checks on every call that a history is possible, and
-ends in the recorded state if you give one, but it can't know that it's what really happened.
+ends in the recorded state if you give one, but it can't know that it's what really happened. Nor can
+`place_by_recent` see a gap in the events, if some history ends that way.
 
 ## What's only tested
 - Which of several equally short sequences is chosen, and the order of equally near differences and
   outcomes. [NOTES.md](NOTES.md) has the rule. A limit follows that order too. That includes a
   pair's shorter runs coming before its longer ones.
+- That an undecided case's new states are in the mapping's order.
 - The wording of messages, and the demo's report.
 - That large machines stay cheap, and that a limit saves the work of finding the rest. These
   tests only catch a gross slowdown. The times under Cost were measured by hand.
@@ -209,3 +252,4 @@ short enough to reach anything new.
 
 The model has rules too: good and bad ones, general or for a state, that stand for up to three events.
 It finds gains by trying every run of up to four new events against their definition.
+It places a case by recent events by replaying them after each history that it has, with and without rules.
