@@ -50,8 +50,6 @@ fn Arrivals.new(machine: Machine) -> Arrivals {
 
   var arrivals = Arrivals { first_links: List.filled(machine.names.size, none), later_links: [] }
   for from, exits in machine.moves {
-    invariant arrivals.covers(machine, from)
-
     for _, to in exits {
       invariant arrivals.covers(machine, from)
       invariant every event, target in exits { _rest.has(event) or arrivals.has(from, target) }

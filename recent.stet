@@ -322,10 +322,8 @@ internal proof fn events_can_be_archived(
     }
   } by {
     longer = archived + recent[..count]
-    prove longer + rest == archived + recent
     replay_continues(old_machine, longer, rest)
     history_is_visited(exploration, old_machine, new_machine, rulebook, longer)
-    history_is_visited(exploration, old_machine, new_machine, rulebook, longer + rest)
     if comparison.visit_of(longer) is some(start) {
       path_leads_there(exploration, old_machine, new_machine, rulebook, start)
       visits_follow_history(comparison, start, longer, rest)
