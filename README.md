@@ -178,9 +178,10 @@ alike. With 3,000 of either, it took 0.3 s.
 Nothing is prepared for `place_by_recent`, so the other calls don't pay for it. If it's given any events, it
 makes one pass over the old machine's transitions. Then each event takes a step for each old state and pair
 that the case could have been in just then, and for each transition into those states. With 10 events in
-each state, a case with 5 recent events took 5 µs among 100 renamed states, 30 µs among 1,000 and 32 ms
-among 100,000. With 100 recent events, it took 0.6 ms, 2 ms and 48 ms. Among the million pairs, 5 events
-took 3 ms and 100 took 52 ms.
+each state, a case with 5 recent events took about 8 µs among 100 renamed states, 40 µs among 1,000 and
+40 ms among 100,000. With 100 recent events, it took 0.8 ms, 1.3 ms and 50 ms. Among the million pairs, 5
+events took 3 ms and 100 took 70 ms. A very long record may have come from almost any state, so 100,000
+events among 1,000 states took 35 s.
 
 ## What's proved
 These hold for all machines, and histories of any length.
