@@ -184,62 +184,73 @@ events took 3 ms and 100 took 70 ms. A very long record may have come from almos
 events among 1,000 states took 35 s.
 
 ## What's proved
-These hold for all machines, and histories of any length.
-- A machine has the start and the transitions that it was given, and no others. Its states are just
-  those that they mention, in order of first mention. It's rejected exactly when two transitions
-  conflict, with the state and event of the first that contradicts an earlier one.
-- A placed case lands exactly where replaying its history in the new machine would put it. It's
-  refused only if the new machine refuses that history, and the refusal gives the first such event,
-  its position and the state that refused it.
-- `place` fails only for the two reasons above, and always for those. The failure gives the old
-  machine's first refusal, or else the state that the history really leads to.
-- A state's mapping includes the outcome of every history that reaches it, and no other. So it's
-  `:one` exactly when the state can be reached and every way of reaching it agrees on a new state.
-  Outcomes are listed once each, by the length of their shortest histories. `mapping` fails exactly
-  when the name isn't an old state, and gives that name.
-- Moving a case by its state's `:one` puts it where `place` would, and `place` refuses every case in
-  a state that has `:no_match` (proved.stet).
-- Renaming states alone gives a machine that's accepted and has no differences. Each reachable state
-  maps to its new name, and each case is placed there (proved.stet).
-- Every difference is real, and they come shortest first. No sequence that only that machine allows
-  is shorter than the first. Each place where the machines part ways is listed exactly once, by a
-  shortest way there. A limit only leaves places out once it's reached, and none that's nearer than
-  one that's listed.
-- With no `limit`, no place is left out. With no `old_state`, a case is placed as if the right one had
-  been given (proved.stet).
-- `has_same_behavior` is true exactly when the machines allow the same sequences.
-- `example_history` finds a history whenever there is one, and none is shorter.
-- With rules, all that's said here of placing, mapping and examples holds of each history's translation.
-  A refusal also gives the old event that the refused one came from, and that event's position.
-  `translate` returns that translation, and fails just as `place` does.
-- A list of rules is refused exactly when one is bad, with the first such rule and its first problem.
-  Otherwise each event stands for what its state's rule says, or else its general rule, or else itself.
-- Every loss and gain is real, and they come by the length of their histories. Each step is listed once
-  for each pair of states, by a shortest history. With no `limit` none is left out, and a limit leaves
-  out none that's nearer than one that's listed. `has_same_behavior` is true exactly when there are none.
-- If there's no loss, every case is placed. If there's no gain, all that the new machine allows is the
-  start of some old history's translation (proved_rules.stet).
-- Renaming events one for one, with rules that say so, gives a machine and rules that are accepted, and
-  no loss or gain, even if states are renamed too. Each reachable state maps to its new name, and each
-  case is placed there (proved_rules.stet).
-- With or without rules, `place_by_recent` places a case exactly when every history that could have left
-  its record leads to one new state, and says that it can't move exactly when they're all refused.
-  Otherwise it lists the new states that they lead to, once each, and no others.
+These hold for all machines, and histories of any length. They hold with rules too, where the new machine
+replays a history's translation. Every call ends, and none panics, given enough memory. Nothing is proved
+about how long a call takes.
+
+**Machines and rules**
+- A machine has just the start and the transitions that it was given. Its states are those that they
+  mention, in order of first mention.
+- A machine is rejected exactly when two transitions conflict. The failure gives the state and event of
+  the first that contradicts an earlier one.
+- A list of rules is rejected exactly when one is bad. The failure gives the first bad rule and its first
+  problem.
+- An event stands for what its state's rule says, or else its general rule, or else itself. `translate`
+  returns what a history's events stand for, in order.
+
+**Placing by a whole history**
+- A placed case lands exactly where replaying its history in the new machine would put it.
+- A case is refused only if the new machine refuses its history. The refusal gives the first refused event,
+  the state that refused it, and the position in the history. With rules, it gives the old event too.
+- `place` and `translate` fail exactly when the old machine refuses the history, or when you give an
+  `old_state` that it doesn't lead to. The failure gives the old machine's first refusal, or else the state
+  that the history does lead to.
+
+**Placing by recent events**
+- `place_by_recent` places a case exactly when every history that could have left its record leads to one
+  new state, and says that it can't move exactly when they're all refused. Otherwise it lists just the new
+  states that they lead to, once each.
 - It fails exactly when no history could have left the record: with `UnknownState` and the name if that
   isn't an old state, and otherwise with `ImpossibleRecord`.
-- However much of a history is archived, a case that it places is where `place` would put it, and one that
-  can't move is one that `place` refuses. More events never add a new state to those that a case might
-  be in (proved_recent.stet).
-- Every call ends, and none panics, given enough memory.
+- However much of a history is archived, a placed case is where `place` would put it, and one that can't
+  move is one that `place` refuses.
+- More events never add a new state to those that a case might be in.
 
-The proofs stop at what you pass in. `place` checks on every call that a history is possible, and
-ends in the recorded state if you give one, but it can't know that it's what really happened. Nor can
-`place_by_recent` see a gap in the events, if some history ends that way.
+**Mapping states**
+- A state's mapping has the outcome of every history that reaches it, and no other. So it's `:one` exactly
+  when the state can be reached and every way of reaching it agrees on a new state.
+- Outcomes are listed once each, by the length of their shortest histories.
+- Moving a case by its state's `:one` puts it where `place` would, and `place` refuses every case in a
+  state that has `:no_match`.
+- `mapping` fails exactly when the name isn't an old state, and gives that name.
+- `example_history` finds a shortest history to the two states, whenever there is one.
+
+**Differences, losses and gains**
+- Each one listed is real, and shorter histories come first. Without rules, the first is a shortest
+  sequence that only that machine allows.
+- Each step at which the machines part ways is listed once for each pair of states, by a shortest history.
+- With no `limit`, none is left out. A limit leaves some out only once the list is full, and never one with
+  a shorter history than one that's listed.
+- `has_same_behavior` is true exactly when there are none. Without rules, that's when the machines allow
+  the same sequences.
+- If there's no loss, `place` refuses no case. If there's no gain, each sequence that the new machine allows
+  is the start of some old history's translation.
+
+**Renaming**
+- Renaming states is never reported as a change. Nor is renaming events one for one, with rules that say
+  so, or doing both. The renamed machine and the rules are accepted, each reachable state maps to its new
+  name, and each case is placed there.
+
+**The proofs take a case's events on trust.** Each call checks that they're possible, and that they end in
+the state that you give, but it can't know that they're what happened. So a record with events missing can
+put a case in the wrong state, if what's left is possible too. That includes a trimmed history that's passed
+to `place`. If a history may have been trimmed, use `place_by_recent`.
 
 ## What's only tested
 - Which of several equally short sequences is chosen, and the order of equally near differences and
-  outcomes. [NOTES.md](NOTES.md) has the rule. A limit follows that order too. That includes a
-  pair's shorter runs coming before its longer ones.
+  outcomes. [NOTES.md](NOTES.md) has the rule.
+- That a pair's shorter steps come before its longer ones, and which differences a limit keeps when their
+  histories are equally long.
 - That an undecided case's new states are in the mapping's order.
 - The wording of messages, and the demo's report.
 - That large machines stay cheap, and that a limit saves the work of finding the rest. These
