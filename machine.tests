@@ -48,6 +48,23 @@ test "the first contradiction is blamed, even in a state that can't be reached" 
 expect "{Ambiguous { state: "shut", event: "open" }}"
   == `the event "open" leads from "shut" to more than one state`
 
+test "a start that no transition leaves is refused" {
+  start = each("Draft", "review")
+  expect Machine(start, [Transition("draft", "submit", "review")]) fails _
+}
+
+test "a conflict is reported before a start that no transition leaves" {
+  transitions = [Transition("draft", "submit", "review"), Transition("draft", "submit", "paid")]
+  expect Machine("Draft", transitions) fails Ambiguous { state: "draft", event: "submit" }
+}
+
+test "a start is accepted if any transition leaves it, or if there are none" {
+  transitions = [Transition("draft", "submit", "review"), Transition("review", "approve", "paid")]
+  expect Machine("review", transitions).start() == "review"
+  expect Machine("draft", [Transition("draft", "save", "draft")]).start() == "draft"
+  expect Machine("Draft", []).start() == "Draft"
+}
+
 test "a replay ends in a state, or says which event was refused" {
   door = Machine("shut", [Transition("shut", "open", "ajar"), Transition("ajar", "close", "shut")])
   expect door.replay([]) == "shut" and door.replay(["open", "close", "open"]) == "ajar"
