@@ -58,6 +58,11 @@ pub fn Machine.new(start: Str, transitions: [Transition]) -> Machine fails Ambig
     }
   }
 
+  // A machine that allowed nothing would hide every difference among its transitions.
+  claim if succeeds and not transitions.is_empty() {
+    any t in transitions { result.allows([t.event]) }
+  }
+
   claim if succeeds { result.start() == start }
   claim if succeeds { result.states() == mentioned_states(start, transitions) }
   claim if succeeds {
