@@ -1,10 +1,7 @@
 # Notes
 
 ## Open questions
-- **Should recent events place a case that's either in one new state or refused?** Some histories
-  that end with them may lead to one new state, while the new machine refuses the rest. Placing the case
-  would save fetching its archive, but could move one whose history is refused, against rule 1. So we say
-  it's undecided, and list that one state.
+None.
 
 ## Rules that must always hold
 1. A migrated case lands exactly where replaying its translated history in the new machine would put
@@ -14,7 +11,8 @@
    change in behavior, and strands no case.
 4. Every loss and gain that I'm shown is real.
 5. Without a limit, no loss or gain is missed. None has a shorter history than the first that I'm shown.
-6. A machine does just what its transitions say. One that's ambiguous is refused.
+6. A machine does just what its transitions say. It's refused exactly when two of them conflict, or it
+   has transitions and none leaves its start.
 7. A record that no history of the old machine could have left always fails, and no other does.
 8. Giving more of a case's events never adds a new state to those that it might be in.
 

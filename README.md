@@ -50,7 +50,7 @@ otherwise *refuses* it. A case's *history* is all of its events so far. Names ar
 
 | Call | What it does |
 |-|-|
-| `Machine(start, transitions)` | Builds a machine, which has `start()`, `states()`, `next(state, event)` and `replay(history)`. It fails if one event leads from one state to two. |
+| `Machine(start, transitions)` | Builds a machine, which has `start()`, `states()`, `next(state, event)` and `replay(history)`. It fails with `Ambiguous`, which has the `state` and `event`, if one event leads from one state to two. Otherwise it fails with `DeadEndStart`, which has the start's `name`, if there are transitions and none leaves the start. |
 | `Migration(old_machine, new_machine)` | Explores the two together. |
 | `has_same_behavior()` | Says whether they allow exactly the same sequences. |
 | `differences(allowed_by, limit)` | Lists sequences that only `:old_machine` or only `:new_machine` allows, shortest first. There's one for each old state, new state and event at which they part ways. The limit is optional. |
@@ -65,6 +65,9 @@ otherwise *refuses* it. A case's *history* is all of its events so far. Names ar
 | `:depends_on_history(outcomes)` | Histories disagree. An outcome is a new state, or `none` if some are refused. | `place` each case. |
 | `:no_match` | The new machine refuses every history that gets here. | Finish its cases under the old rules, or move them by hand. |
 | `:unreachable` | No history gets here. | If a case is here, find out why. |
+
+**A wrong start can't be caught if some transition does leave it.** The machines are then compared from
+that state, and any difference that can't be reached from there is missed.
 
 A case is placed by its past, and follows the new rules from there. `differences` shows what it may
 have lost or gained.
@@ -191,8 +194,9 @@ about how long a call takes.
 **Machines and rules**
 - A machine has just the start and the transitions that it was given. Its states are those that they
   mention, in order of first mention.
-- A machine is rejected exactly when two transitions conflict. The failure gives the state and event of
-  the first that contradicts an earlier one.
+- A machine is rejected exactly when two transitions conflict, or it has transitions and none leaves its
+  start. The failure gives the state and event of the first that contradicts an earlier one, or if there's
+  no conflict, the start. So an accepted machine that has transitions allows some event.
 - A list of rules is rejected exactly when one is bad. The failure gives the first bad rule and its first
   problem.
 - An event stands for what its state's rule says, or else its general rule, or else itself. `translate`

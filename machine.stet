@@ -18,6 +18,13 @@ Ambiguous is Shown {
   }
 }
 
+// There are transitions, but none leaves the start, so the machine would allow nothing.
+pub data DeadEndStart { name: Text }
+
+DeadEndStart is Shown {
+  fn text(self) -> Text { "no transition leaves the start, \"{@name}\"" }
+}
+
 // A history's first refused event, which is at index `at`, and the state that refused it.
 pub data Refusal { at: Size, state: Text, event: Text }
 
@@ -45,8 +52,10 @@ pub type Machine {
 
 // A machine's states are its start and those that its transitions mention. Repeating a transition
 // is harmless.
-pub fn Machine.new(start: Str, transitions: [Transition]) -> Machine fails Ambiguous {
-  claim fails == has_conflict(transitions)
+pub fn Machine.new(start: Str, transitions: [Transition]) -> Machine
+    fails Ambiguous | DeadEndStart {
+  claim fails == (has_conflict(transitions) or is_dead_end(start, transitions))
+  claim if fails DeadEndStart(blamed) { blamed.name == start and not has_conflict(transitions) }
 
   // It blames the first transition that contradicts an earlier one.
   claim if fails Ambiguous(blamed) {
@@ -87,6 +96,10 @@ pub fn Machine.new(start: Str, transitions: [Transition]) -> Machine fails Ambig
     }
 
     machine.add(transition)
+  }
+
+  if not transitions.is_empty() and machine.moves[0].is_empty() {
+    fail DeadEndStart { name: start }
   }
 
   machine
@@ -277,6 +290,10 @@ internal spec fn has_conflict(transitions: [Transition]) -> Bool {
   any a in transitions {
     any b in transitions { conflict(a, b) }
   }
+}
+
+internal spec fn is_dead_end(start: Str, transitions: [Transition]) -> Bool {
+  transitions.size > 0 and every t in transitions { t.from != start }
 }
 
 spec fn conflict(a: Transition, b: Transition) -> Bool {

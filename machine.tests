@@ -12,6 +12,7 @@ test "states are listed once each, as they're first mentioned, after the start" 
     Transition("z", "go", "a"),
     Transition("k", "go", "m"),
     Transition("a", "go", "z"),
+    Transition("m", "go", "k"),
   ])
   expect machine.states() == ["m", "z", "a", "k"]
 }
@@ -50,8 +51,12 @@ expect "{Ambiguous { state: "shut", event: "open" }}"
 
 test "a start that no transition leaves is refused" {
   start = each("Draft", "review")
-  expect Machine(start, [Transition("draft", "submit", "review")]) fails _
+  expect Machine(start, [Transition("draft", "submit", "review")]) fails DeadEndStart {
+    name: start,
+  }
 }
+
+expect "{DeadEndStart { name: "Draft" }}" == `no transition leaves the start, "Draft"`
 
 test "a conflict is reported before a start that no transition leaves" {
   transitions = [Transition("draft", "submit", "review"), Transition("draft", "submit", "paid")]

@@ -19,6 +19,7 @@ part changes, comparison, differences, futures, recent, steps, translated
 pub type Machine = machine.Machine
 pub type Transition = machine.Transition
 pub type Ambiguous = machine.Ambiguous
+pub type DeadEndStart = machine.DeadEndStart
 pub type Refusal = machine.Refusal
 pub type Rule = rules.Rule
 pub type RuleProblem = rules.RuleProblem

@@ -18,7 +18,7 @@ test "going backward agrees with going forward from every state" (
   letters: [Letter; 4],
 ) {
   drawing = Drawing { naming: 0, start: 0, arrows: copy arrows[..] }
-  machine = drawing.without_conflicts().rules().machine()
+  machine = drawing.made_valid().rules().machine()
   ids = Set.of(machine.ids.values())
   for size in 0..=letters.size {
     run = letters[..size].map(letter => event_names[letter])

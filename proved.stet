@@ -1,5 +1,5 @@
 // This file is only here for its proofs. The package's users can't import it.
-import ./machine { has_conflict }
+import ./machine { has_conflict, is_dead_end }
 import ./migrate { Difference, Machine, Migration, Transition, Version, stands_for }
 
 // Moving a whole state's cases never puts one where its own history wouldn't, and giving up on a
@@ -42,8 +42,8 @@ pub fn compare_with_renamed(
 ) -> Migration {
   proved require is_renaming(names, start, transitions, renamed)
 
-  // Renaming never makes a machine ambiguous, so the rest covers every machine that can be built.
-  claim fails == has_conflict(transitions)
+  // Renaming never gets a machine refused, so the rest covers every machine that can be built.
+  claim fails == (has_conflict(transitions) or is_dead_end(start, transitions))
   claim if succeeds { result.has_same_behavior() }
   claim if succeeds {
     result.differences(:old_machine).is_empty() and result.differences(:new_machine).is_empty()

@@ -1,5 +1,5 @@
 // What proved.stet says of a Migration, for one with rules. The package's users can't import it.
-import ./machine { has_conflict }
+import ./machine { has_conflict, is_dead_end }
 import ./migrate {
   Comparison, Future, Machine, Rule, Transition, TranslatedDifference, TranslatedMigration, Version,
   departure_is_a_gain,
@@ -125,7 +125,7 @@ pub fn compare_with_renamed_events(
     and names.are_said_by(rule_list, transitions)
 
   // The rules are always accepted, so the rest covers every machine that can be built.
-  claim fails == has_conflict(transitions)
+  claim fails == (has_conflict(transitions) or is_dead_end(start, transitions))
   claim if succeeds { result.has_same_behavior() }
   claim if succeeds {
     result.differences(:old_machine).is_empty() and result.differences(:new_machine).is_empty()

@@ -41,13 +41,15 @@ pub fn Rules.after(self, state: Text?, event: Str) -> Text? {
   (try @transitions.first_where(t => t.from == state and t.event == event)).to
 }
 
-// Leaves out each arrow that contradicts an earlier one. Repeats stay.
-pub fn Drawing.without_conflicts(self) -> Drawing {
+// Leaves out each arrow that contradicts an earlier one. Repeats stay. If no arrow leaves the
+// start, it starts where the first one does.
+pub fn Drawing.made_valid(self) -> Drawing {
   arrows = @arrows.filter(arrow => {
     @arrows.first_where(other => other.from == arrow.from and other.event == arrow.event) == arrow
   })
 
-  Drawing { ..self, arrows }
+  first = arrows.first_where(arrow => arrow.from == @start) else arrows.first() else return self
+  Drawing { ..self, start: first.from, arrows }
 }
 
 pub type MeaningSize = Int where 0 <= it <= 3

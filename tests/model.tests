@@ -184,7 +184,7 @@ fn rules_of(sketch: Sketch) -> Rules {
     }
   }
 
-  Rules { start: state_names[0], transitions }
+  Rules { start: transitions.first()?.from else state_names[0], transitions }
 }
 
 test "every answer agrees with trying all histories" (old_sketch: Sketch, new_sketch: Sketch) {
@@ -194,8 +194,8 @@ test "every answer agrees with trying all histories" (old_sketch: Sketch, new_sk
 }
 
 fn check_drawings(old_drawing: Drawing, new_drawing: Drawing) {
-  old_rules = old_drawing.without_conflicts().rules()
-  new_rules = new_drawing.without_conflicts().rules()
+  old_rules = old_drawing.made_valid().rules()
+  new_rules = new_drawing.made_valid().rules()
   check_every_answer(old_rules, new_rules, event_names, depth: 3)
 }
 
@@ -205,15 +205,12 @@ test "every answer agrees with the model for unrelated machines" (a: Drawing, b:
 
 // Unrelated machines tend to part ways at once. These differ by one arrow, which may be far in.
 test "every answer agrees with the model for a small revision" (
-  before: Drawing,
+  drawing: Drawing,
   naming: Naming,
   change: Arrow,
 ) {
-  revised = Drawing {
-    naming,
-    start: before.start,
-    arrows: [change] + before.without_conflicts().arrows.reversed(),
-  }
+  before = drawing.made_valid()
+  revised = Drawing { naming, start: before.start, arrows: [change] + before.arrows.reversed() }
 
   check_drawings(before, revised)
   check_drawings(revised, before)

@@ -61,8 +61,8 @@ fn check_records(
 
 // Checks the answers with no rules, and then with those of the drawn rules that are good.
 fn check_drawings(old_drawing: Drawing, new_drawing: Drawing, drawn_rules: [DrawnRule]) {
-  before = old_drawing.without_conflicts().rules()
-  after = new_drawing.without_conflicts().rules()
+  before = old_drawing.made_valid().rules()
+  after = new_drawing.made_valid().rules()
   var model = Model { before, after, rule_list: [] }
   plain = Migration(before.machine(), after.machine())
   check_records(model, (recent, state) => plain.place_by_recent(recent, state))

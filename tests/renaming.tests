@@ -18,7 +18,7 @@ test "a machine under other names, listed in another order, is no change" (
   drawing: Drawing,
   naming: Naming,
 ) {
-  before = drawing.without_conflicts()
+  before = drawing.made_valid()
   after = Drawing { naming, start: before.start, arrows: before.arrows.reversed() }
   migration = Migration(before.rules().machine(), after.rules().machine())
   expect migration.has_same_behavior()
@@ -36,7 +36,7 @@ test "renaming the events too is no change, given a rule for each" (
   shift: Letter,
   by_state: Bool,
 ) {
-  before = drawing.without_conflicts()
+  before = drawing.made_valid()
   arrows = before.arrows.map(arrow => Arrow { ..arrow, event: (arrow.event + shift) % 4 })
   after = Drawing { naming, start: before.start, arrows: arrows.reversed() }
   rule_list = before.arrows.map(

@@ -163,8 +163,8 @@ fn Model.check_every_answer(self) {
 
 // Each rule has to be accepted or refused as the model says. The answers are for those it accepts.
 fn check_drawings(old_drawing: Drawing, new_drawing: Drawing, drawn_rules: [DrawnRule]) {
-  before = old_drawing.without_conflicts().rules()
-  after = new_drawing.without_conflicts().rules()
+  before = old_drawing.made_valid().rules()
+  after = new_drawing.made_valid().rules()
   rule_list = drawn_rules.map(drawn => drawn.rule(old_drawing))
   var model = Model { before, after, rule_list: [] }
   for at, rule in rule_list {
