@@ -122,7 +122,7 @@ test "purchases skip triage, and go to legal before they're paid" {
 
   migration = TranslatedMigration(old_process, new_process, [
     Rule("submit", ["send"]),                            // It was renamed.
-    Rule("accept", []),                                  // It was dropped.
+    Rule("accept", []),                                  // It was dropped. See the warning below.
     Rule("clear", ["sign", "clear"], state: "finance"),  // What's been paid counts as signed.
   ])
 
@@ -138,6 +138,17 @@ test "purchases skip triage, and go to legal before they're paid" {
   expect gain.history == history and gain.step == ["veto"]
 }
 ```
+
+**A rule that stands for nothing treats the event as if it had never happened, so it can reopen a closed
+case or lift a hold,** even when the behavior is reported as the same. With `Rule("withdraw", [])`, a
+withdrawn case goes back to the manager, who can approve it. With "freeze" and "release" both dropped, so
+does a frozen one, and no difference is reported. So drop only an event that has no bearing on what may
+happen to the case.
+
+For one that closes or holds a case, write no rule instead. If the new machine doesn't have the event, it's
+then listed as a loss, a state that only it leads to has `:no_match`, and `place` refuses every case that
+has been through it, even one that was later released. Finish those under the old rules, or move them by
+hand. Or give the new machine an event that closes or holds a case, and have the old event stand for that.
 
 **A rule for several events counts a step as done that nobody did.** Above, every paid purchase's
 translation says "sign", though legal never saw it. `Rule("approve", ["approve", "sign"])` would go

@@ -6,7 +6,8 @@ import ./machine { Machine, StateId, replay_continues }
 // leaves that old state, and there it wins over a rule that has none.
 //
 // A rule for several events counts a step as done that nobody did, for each case that's past the
-// event.
+// event. A rule for none treats the event as if it had never happened, so it can reopen a closed
+// case or lift a hold. Give such an event no rule, or one for a new event that does the same job.
 pub data Rule { event: Text, stands_for: List<Text>, state: Text? = none }
 
 pub fn Rule.new(take event: Text, take stands_for: List<Text>, take state: Text? = none) -> Rule {

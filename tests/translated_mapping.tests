@@ -37,6 +37,33 @@ test "merged events lead to the same match" {
   expect merged_sizes().mapping(each("quick", "full")) == :one("review")
 }
 
+// README.md warns of the next two, and says what to do instead.
+test "dropping the event that closed a case reopens it, and giving it no rule doesn't" {
+  before = machine_of("draft submit review, review approve paid, review withdraw withdrawn")
+  after = machine_of("open submit manager, manager approve done")
+  dropped = TranslatedMigration(before, after, rules_of("withdraw:"))
+  expect dropped.mapping("withdrawn") == :one("manager")
+
+  kept = TranslatedMigration(before, after, [])
+  expect kept.mapping("withdrawn") == :no_match
+  expect kept.differences(:old_machine).map(loss => (loss.history, loss.step))
+    == [(events("submit"), events("withdraw"))]
+}
+
+test "dropping a hold lifts it with no change in behavior, and giving it no rule doesn't" {
+  before = machine_of(
+    "draft submit review, review approve paid, review freeze frozen, frozen release review"
+  )
+
+  after = machine_of("open submit manager, manager approve done")
+  dropped = TranslatedMigration(before, after, rules_of("freeze:, release:"))
+  expect dropped.mapping("frozen") == :one("manager") and dropped.has_same_behavior()
+
+  kept = TranslatedMigration(before, after, [])
+  expect kept.mapping("frozen") == :no_match
+  expect kept.place(events("submit freeze release")) is :refused(_)
+}
+
 test "an example is shortest in old events, however many new ones they stand for" {
   migration = TranslatedMigration(
     machine_of("a skip b, b skip c, a jump c"),
