@@ -74,3 +74,11 @@ test "an event that's kept in the new machine is a gain once its rule says somet
   migration = TranslatedMigration(machine_of("s a t"), machine_of("p a q, p b q"), rules_of("a: b"))
   check(migration, [], [" (s, p) a"])
 }
+
+test "a dropped screen with no way back gains what the other screens offer" {
+  screens = "top pick0 left, top pick1 right, left file0 filed, left back top, right file1 filed"
+  flat = machine_of("open file0 filed, open file1 filed")
+  rules = rules_of("back:, pick0:, pick1:")
+  check(TranslatedMigration(machine_of(screens), flat, rules), [], ["pick1 (right, open) file0"])
+  check(TranslatedMigration(machine_of(screens + ", right back top"), flat, rules), [], [])
+}
