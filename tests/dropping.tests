@@ -1,6 +1,6 @@
 // Revisions that drop events, at sizes where a search from each state runs a test out of time.
 import migrate { TranslatedMigration }
-import ./revisions { checklist, counters, flattened, menu, skips }
+import ./revisions { checklist, counters, flattened, joined, menu, pages, skips }
 
 fn gains(migration: TranslatedMigration, limit: Size? = none) -> List<Text> {
   migration.differences(:new_machine, limit).map(gain => (gain.history + gain.step).join(" "))
@@ -31,4 +31,36 @@ test "a first difference is found at once, wherever it's listed" {
   migration = flattened(menu(4, 15)).with_cancel(is_first: each(true, false)).migration()
   expect not migration.has_same_behavior()
   expect gains(migration, limit: 1) == ["cancel"]
+}
+
+type Prelude = chain | counters | checklist
+type Choice = menu | pages
+type Addition = nothing | cancel | veto
+
+// Thousands of states lead, by dropped events alone, to a choice among thousands of kept ones.
+test "any mix of dropped stages is cheap to compare, in any order" {
+  prelude = match each(Prelude.all) {
+    :chain => skips(10_000)
+    :counters => counters(100)
+    :checklist => checklist(10)
+  }
+
+  has_way_back = each(true, false)
+  choice = match each(Choice.all) {
+    :menu => menu(4, 10, has_way_back)
+    :pages => pages(10_000, has_way_back)
+  }
+
+  addition = each(Addition.all)
+  flat = flattened(joined(prelude, choice))
+  revision = match addition {
+    :nothing => flat
+    :cancel => flat.with_cancel()
+    :veto => flat.with_veto()
+  }
+
+  migration = revision.shuffled(u64(revision.before.size)).migration()
+  is_same = has_way_back and addition is :nothing
+  expect migration.has_same_behavior() == is_same
+  expect gains(migration, limit: 100).size == if is_same { 0 } else { 100 }
 }

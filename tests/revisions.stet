@@ -76,6 +76,22 @@ pub fn skips(count: Size) -> List<Transition> {
     + [Transition("s{count}", "pay", "done")]
 }
 
+// Each page has an event of its own, and leads to the next.
+pub fn pages(count: Size, goes_round: Bool) -> List<Transition> {
+  var transitions = List.filled_by(count, i => Transition("s{i}", "file{i}", "done"))
+  for i in 1..count { transitions.push(Transition("s{i - 1}", "turn", "s{i}")) }
+  if goes_round { transitions.push(Transition("s{count - 1}", "turn", "s0")) }
+  transitions
+}
+
+// The second process begins where the first was done.
+pub fn joined(first: [Transition], second: [Transition]) -> List<Transition> {
+  first.map(t => Transition(t.from, t.event, if t.to == "done" { "then s0" } else { t.to }))
+    + second.map(t => {
+      Transition("then {t.from}", t.event, if t.to == "done" { t.to } else { "then {t.to}" })
+    })
+}
+
 // The new machine allows canceling too.
 pub fn Revision.with_cancel(take self, is_first: Bool = false) -> Revision {
   cancel = Transition("open", "cancel", "closed")
