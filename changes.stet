@@ -66,7 +66,7 @@ fn Comparison.partings(self, allowed_by: Version, limit: Size?) -> List<Parting>
     }
   }
 
-  var found = List<Parting>(), begun = Begun()
+  var found = List<Parting>(), searches = @begin_searches()
   for index, visit in @exploration.visits {
     invariant every parting in found { parting.index < index and @parts_at(allowed_by, parting) }
     invariant every parting: Parting {
@@ -74,7 +74,7 @@ fn Comparison.partings(self, allowed_by: Version, limit: Size?) -> List<Parting>
     }
 
     new_id = visit.new_id else continue
-    steps = @steps(allowed_by, visit.old_id, new_id, edit begun)
+    steps = @steps(allowed_by, visit.old_id, new_id, edit searches)
     spec before = found
     spec all = steps
     for at, step in take steps {

@@ -9,13 +9,13 @@ fn Findings.new(old_machine: Machine, new_machine: Machine, take rulebook: Ruleb
   claim result.are_about(old_machine, new_machine) and identical(result.rulebook, old rulebook)
 
   exploration = Exploration(old_machine, new_machine, rulebook)
-  openers = find_openers(old_machine, rulebook)
+  openers = Openers(old_machine, rulebook, exploration.visits)
   Findings { rulebook, exploration, openers }
 }
 
 spec fn Findings.are_about(self, old_machine: Machine, new_machine: Machine) -> Bool {
   @exploration.covers(old_machine, new_machine, @rulebook)
-    and lists_openers(@openers, old_machine, @rulebook)
+    and @openers.cover(old_machine, @rulebook)
 }
 
 // Borrows either kind of migration's parts, to answer a question from them.
@@ -27,7 +27,7 @@ internal type Comparison {
   openers: read Openers,
 }
   claim @exploration.covers(@old_machine, @new_machine, @rulebook)
-  claim lists_openers(@openers, @old_machine, @rulebook)
+  claim @openers.cover(@old_machine, @rulebook)
 
 fn Comparison.new(old_machine: Machine, new_machine: Machine, findings: Findings) -> Comparison {
   proved require findings.are_about(old_machine, new_machine)

@@ -1,192 +1,81 @@
-// Decides whether a run of new events begins the translation of anything that the old machine could
-// go on to do. That may take several old events, some of which stand for nothing, and more than one
-// may fit at each state, so it's a search.
+// Looks one step into what the old machine could go on to do, given that its translation has to
+// start with a lead-in. departures.stet puts the steps together.
 
 part of migrate
 
-// For each old state, the events that it allows and that have a rule there, by the first new event
-// that they stand for, or by none. A state that has no such event isn't listed.
-type Openers = Map<StateId, Map<Text?, List<Text>>>
+// Which of a new state's events could follow the lead-in, in a translation?
+data Question { lead_in: [Text], exits: read Map<Text, StateId> }
 
-fn find_openers(old_machine: Machine, rulebook: Rulebook) -> Openers {
-  claim lists_openers(result, old_machine, rulebook)
-
-  var openers = Openers()
-  if rulebook.is_empty() { return openers }
-  for old_id, exits in old_machine.moves {
-    by_first = openers_among(exits, rulebook, old_machine.names[old_id])
-    if not by_first.is_empty() { openers[old_id] = by_first }
-  }
-
-  openers
-}
-
-fn openers_among(
-  exits: Map<Text, StateId>,
-  rulebook: Rulebook,
-  state: Str,
-) -> Map<Text?, List<Text>> {
-  claim every event, _ in exits {
-    if rulebook.rule_for(state, event) is some(meaning) {
-      result.get(meaning.first()) is some(events) and events.has(event)
-    }
-  }
-
-  var by_first = Map<Text?, List<Text>>()
-  for event, _ in exits {
-    meaning = rulebook.rule_for(state, event) else continue
-    by_first.get_or_insert(meaning.first(), []).push(event)
-  }
-
-  by_first
-}
-
-spec fn lists_openers(openers: Openers, old_machine: Machine, rulebook: Rulebook) -> Bool {
-  every old_id, exits in old_machine.moves {
-    every event, _ in exits {
-      if rulebook.rule_for(old_machine.names[old_id], event) is some(meaning) {
-        openers.get(old_id) is some(by_first)
-          and by_first.get(meaning.first()) is some(events)
-          and events.has(event)
-      }
-    }
-  }
-}
-
-// The old machine could get to this state by events that stand for the first `done` of a run.
+// The old machine could get to this group by events that stand for the first `done` of a run.
 data Progress { old_id: StateId, done: Size }
 
-// For some runs, the old states that have been found to begin them. Without it, each state in a
-// long chain of events that stand for nothing would search the rest of the chain again.
-type Begun = Map<List<Text>, Set<StateId>>
-
-fn Comparison.search_for(self, old_id: StateId, run: [Text], edit begun: Begun) -> Bool {
-  proved require old_id < @old_machine.names.size and @is_right_about(begun)
-
-  claim result == @could_begin(@old_machine.names[old_id], run)
-  claim @is_right_about(begun)
-
-  // What's been found from `at` on is the search's queue. Each has the index of the one before it.
-  var found = Set.of([Progress { old_id, done: 0 }]), parents: List<Size> = [0], at: Size = 0
-  while at < found.size {
-    decreases @old_machine.names.size * (run.size + 1) - at
-
-    invariant @is_right_about(begun) and @is_trail(found.keys(), parents, old_id, run)
-    invariant every i in 0..at { @is_expanded(found.keys(), found.key_at(i), run) }
-
-    proof nothing_is_found_twice(self, found, run)
-    progress = found.key_at(at)
-    rest = run[progress.done..]
-    if rest.is_empty() or (begun.get(rest) is some(ids) and ids.has(progress.old_id)) {
-      proof empty_run_is_begun(self, @old_machine.names[progress.old_id])
-      while at > 0 {
-        invariant at < found.size and @could_finish(found.key_at(at), run)
-        invariant @is_right_about(begun)
-
-        at = parents[at]
-        earlier = found.key_at(at)
-        begun.get_or_insert(run[earlier.done..], Set()).add(earlier.old_id)
-      }
-
-      return true
-    }
-
-    spec before = found.keys()
-    nexts = @advances(progress, run)
-    for i, next in nexts {
-      invariant @is_trail(found.keys(), parents, old_id, run) and before.is_prefix_of(found.keys())
-      invariant every added in nexts[..i] { found.keys().has(added) }
-
-      if found.add(next) { parents.push(at) }
-    }
-
-    at += 1
-  }
-
-  prove every future: Future { not @begins(@old_machine.names[old_id], future.events, run) } by {
-    nothing_finishes(self, found.keys(), found.key_at(0), run, future.events)
-  }
-
-  false
+data Outlook {
+  from: Progress,
+  // The events that one transition puts just after the lead-in, by their positions in the exits.
+  expected: List<Size> = [],
+  // Where the transitions lead whose translations don't get that far, but agree as far as they go.
+  nexts: List<Progress> = [],
 }
 
-spec fn Comparison.is_right_about(self, begun: Begun) -> Bool {
-  every run, ids in begun {
-    every old_id in ids {
-      old_id < @old_machine.names.size and @could_begin(@old_machine.names[old_id], run)
-    }
+fn Comparison.outlook(self, from: Progress, question: Question) -> Outlook {
+  var outlook = Outlook { from }
+  if @openers.group(from.old_id) is some(group) {
+    outlook.nexts = group.skips_to.map(old_id => Progress { old_id, done: from.done })
   }
+
+  if question.lead_in.get(from.done) is some(event) {
+    for opener in @openers_of(from.old_id, event) { @follow(opener, question, edit outlook) }
+  } else {
+    outlook.expected = @first_events(from.old_id, question.exits)
+  }
+
+  outlook
 }
 
-// Where each old event leads whose translation agrees with the rest of the run, as far as both go.
-fn Comparison.advances(self, from: Progress, run: [Text]) -> List<Progress> {
-  proved require from.old_id < @old_machine.names.size and from.done < run.size
-
-  claim every to in result {
-    @is_within(to, run) and (not @could_finish(to, run) or @could_finish(from, run))
+// The group's transitions whose translations start with this event.
+fn Comparison.openers_of(self, leader: StateId, first: Str) -> List<Opener> {
+  var found = List<Opener>()
+  if @openers.group(leader) is some(group) and group.by_first.get(first) is some(alike) {
+    found.extend(alike)
   }
 
-  claim every event: Text {
-    if @advance(from, run, event) is some(to) { result.has(to) }
-  }
-
-  prove every event: Text {
-    if @advance(from, run, event) is some(to) {
-      not @could_finish(to, run) or @could_finish(from, run)
-    }
-  } by {
-    if @advance(from, run, event) is some(to) { finishing_carries_back(self, from, run, event, to) }
-  }
-
-  // Only an event that stands for itself, for nothing or for what starts alike can agree.
-  var events: List<Text> = [run[from.done]]
-  if @openers.get(from.old_id) is some(by_first) {
-    if by_first.get(run[from.done]) is some(alike) { events.extend(alike) }
-    if by_first.get(none) is some(dropped) { events.extend(dropped) }
-  }
-
-  prove every event: Text {
-    if @advance(from, run, event) is not none { events.has(event) }
-  } by {
-    if @rulebook.rule_for(@old_machine.names[from.old_id], event) is some(meaning) {
-      prove meaning.size == 0 or meaning.first() == run[from.done]
-    }
-  }
-
-  var found = List<Progress>()
-  for at, event in events {
-    invariant every to in found {
-      @is_within(to, run) and (not @could_finish(to, run) or @could_finish(from, run))
-    }
-
-    invariant every earlier in events[..at] {
-      if @advance(from, run, earlier) is some(to) { found.has(to) }
-    }
-
-    found.push(@advance(from, run, event) else continue)
+  if @old_machine.moves[leader].position(first) is some(position)
+      and @rulebook.rule_for(@old_machine.names[leader], first) is none {
+    found.push(Opener { from: leader, position })
   }
 
   found
 }
 
-fn Comparison.advance(self, from: Progress, run: [Text], event: Text) -> Progress? {
-  proved require from.old_id < @old_machine.names.size and from.done < run.size
-
-  claim if result is some(to) { @is_advance(from, run, event, to) }
-  claim every to: Progress {
-    if @is_advance(from, run, event, to) { result == to }
+// The positions of the exits that the translation of one of the group's transitions starts with.
+fn Comparison.first_events(self, leader: StateId, exits: Map<Text, StateId>) -> List<Size> {
+  var positions = List<Size>()
+  for event, _ in @old_machine.moves[leader] {
+    position = exits.position(event) else continue
+    if @rulebook.rule_for(@old_machine.names[leader], event) is none { positions.push(position) }
   }
 
-  old_id = try @old_machine.step(from.old_id, event)
-  meaning = @rulebook.rule_for(@old_machine.names[from.old_id], event)
-    else return if event == run[from.done] {
-      Progress { old_id, done: from.done + 1 }
-    } else {
-      none
-    }
+  if @openers.group(leader) is some(group) {
+    for first, _ in group.by_first { positions.push(exits.position(first) else continue) }
+  }
 
-  done = min(from.done + meaning.size, run.size)
-  if meaning[..done - from.done] == run[from.done..done] { Progress { old_id, done } } else { none }
+  positions
+}
+
+// Adds what comes of a transition whose translation starts as the rest of the lead-in does.
+fn Comparison.follow(self, opener: Opener, question: Question, edit outlook: Outlook) {
+  moves = @old_machine.moves[opener.from]
+  done = outlook.from.done
+  rest = question.lead_in[done..]
+  meaning = @rulebook.rule_for(@old_machine.names[opener.from], moves.key_at(opener.position))
+    else rest[..1]
+  if meaning.first_items(rest.size) != rest.first_items(meaning.size) { return }
+  if meaning.get(rest.size) is some(event) {
+    outlook.expected.push(question.exits.position(event) else return)
+  } else {
+    old_id = @openers.leader(moves.value_at(opener.position))
+    outlook.nexts.push(Progress { old_id, done: done + meaning.size })
+  }
 }
 
 // Old events, with no limit on how many.
@@ -207,6 +96,19 @@ internal spec fn Comparison.translation_from(self, old_state: Str, events: [Text
   if event.size > Size.max_items() { return none }  // Only a proof could hold such a name.
   next = try @old_machine.next(old_state, event)
   @rulebook.meaning(old_state, event) + try @translation_from(next, events[1..])
+}
+
+// The exit at this position could come just after the lead-in.
+spec fn Comparison.expects(
+  self,
+  old_id: StateId,
+  lead_in: [Text],
+  exits: Map<Text, StateId>,
+  position: Size,
+) -> Bool {
+  old_id < @old_machine.names.size
+    and position < exits.size
+    and @could_begin(@old_machine.names[old_id], lead_in + [exits.key_at(position)])
 }
 
 spec fn Comparison.is_within(self, progress: Progress, run: [Text]) -> Bool {
@@ -230,30 +132,6 @@ spec fn Comparison.is_advance(
   @old_machine.step(from.old_id, event) == to.old_id
     and to.done == min(from.done + meaning.size, run.size)
     and meaning[..to.done - from.done] == run[from.done..to.done]
-}
-
-// The search began at this state, and if the run can be finished from one place, it can from its
-// parent.
-spec fn Comparison.is_trail(
-  self,
-  found: [Progress],
-  parents: [Size],
-  old_id: StateId,
-  run: [Text],
-) -> Bool {
-  parents.size == found.size > 0
-    and found[0] == Progress { old_id, done: 0 }
-    and (every progress in found { @is_within(progress, run) })
-    and every i in 1..found.size {
-      parents[i] < i and (not @could_finish(found[i], run) or @could_finish(found[parents[i]], run))
-    }
-}
-
-// The run isn't finished here, and all that's one old event further on has been found.
-spec fn Comparison.is_expanded(self, found: [Progress], from: Progress, run: [Text]) -> Bool {
-  from.old_id < @old_machine.names.size and from.done < run.size and every event: Text {
-    if @advance(from, run, event) is some(to) { found.has(to) }
-  }
 }
 
 proof fn empty_run_is_begun(comparison: Comparison, old_state: Text) {
@@ -280,32 +158,6 @@ proof fn finishing_carries_back(
     longer = Future { events: [event] + future.events }
     prove longer.events[1..] == future.events
     prove comparison.begins(names[from.old_id], longer.events, run[from.done..])
-  }
-}
-
-// If the search ran out, no events at all finish the run from anywhere that it found.
-proof fn nothing_finishes(
-  comparison: Comparison,
-  found: [Progress],
-  from: Progress,
-  run: [Text],
-  events: [Text],
-) {
-  require found.has(from), every progress in found { comparison.is_expanded(found, progress, run) }
-  decreases events.size
-
-  claim not comparison.begins(comparison.old_machine.names[from.old_id], events, run[from.done..])
-
-  old_state = comparison.old_machine.names[from.old_id]
-  if comparison.begins(old_state, events, run[from.done..]) {
-    event = events[0]
-    meaning = comparison.rulebook.meaning(old_state, event)
-    to = Progress {
-      old_id: comparison.old_machine.moves[from.old_id][event],
-      done: min(from.done + meaning.size, run.size),
-    }
-
-    nothing_finishes(comparison, found, to, run, events[1..])
   }
 }
 

@@ -9,12 +9,14 @@ must terminate
 
 import ./exploration { Exploration, history_is_visited, path_leads_there }
 import ./machine { StateId, refusal_is_final, replay_continues }
+import ./openers { Opener, Openers }
 import ./origins { origins_of }
 import ./rules {
   Rulebook, are_valid, is_first_bad_rule, meaning_by, translation_continues, translation_only_grows,
 }
+import ./spans { Spans }
 
-part changes, comparison, differences, futures, recent, steps, translated
+part changes, comparison, departures, differences, futures, recent, steps, tables, translated
 
 pub type Machine = machine.Machine
 pub type Transition = machine.Transition

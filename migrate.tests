@@ -1,11 +1,14 @@
+import ./tests/drawn { Arrow, Drawing, DrawnRule, Letter, event_names }
 import ./tests/samples { events, machine_of, rules_of }
 
 // Whether the old machine could begin the run from its start.
 fn begins(old_machine: Str, rules: Str, run: Str) -> Bool {
   new_machine = machine_of("s a s, s b s, s c s, s d s")
   migration = TranslatedMigration(machine_of(old_machine), new_machine, rules_of(rules))
-  var begun = Begun()
-  migration.comparison().search_for(0, events(run), edit begun)
+  var lead_in = events(run)
+  last = lead_in.pop() else panic("a run has an event")
+  var searches = migration.comparison().begin_searches()
+  not migration.comparison().departures(0, lead_in, 0, edit searches).has(last)
 }
 
 test "a run may stop partway through a translation, or go on into the next" {
@@ -25,4 +28,32 @@ test "events that stand for nothing are looked past, even around a loop" {
   machine = "p x q, q x p, q a r, r x t, t b t"
   expect begins(machine, "x:", each("a", "a b", "a b b"))
   expect not begins(machine, "x:", each("b", "a a"))
+}
+
+test "a table answers as a plain search does, whatever it was asked before" (
+  arrows: [Arrow; 12],
+  drawn_rules: [DrawnRule; 4],
+  lead_ins: [[Letter; 2]; 6],
+) {
+  drawing = Drawing { naming: 0, start: 0, arrows: copy arrows[..] }.made_valid()
+  old_machine = drawing.rules().machine()
+  new_machine = Machine("s", event_names.map(event => Transition("s", event, "s")))
+  var rule_list = List<Rule>()
+  for i, event in old_machine.events().keys() {
+    rule_list.push(Rule(event, if i == 0 { [] } else { drawn_rules[i].rule(drawing).stands_for }))
+  }
+
+  migration = TranslatedMigration(old_machine, new_machine, rule_list)
+  comparison = migration.comparison()
+  var table = Table(event_names.size), allowance = Size.max_items()
+  for letters in lead_ins {
+    for old_id in 0..old_machine.names.size {
+      lead_in = letters[old_id % 3..].map(letter => event_names[letter])
+      question = Question { lead_in, exits: new_machine.moves[0] }
+      start = Progress { old_id: comparison.openers.leader(old_id), done: 0 }
+      comparison.fill(edit table, start, question)
+      expect comparison.search(start, question, true, edit allowance)
+        == table.unexpected(start, lead_in)
+    }
+  }
 }

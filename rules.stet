@@ -47,6 +47,12 @@ pub fn Rulebook.empty() -> Rulebook { Rulebook { meanings: Map() } }
 
 pub fn Rulebook.is_empty(self) -> Bool { @meanings.is_empty() }
 
+pub fn Rulebook.drops_events(self) -> Bool {
+  claim result or every state: Text, event: Text { @meaning(state, event).size > 0 }
+
+  @meanings.any((_, by_state) => by_state.any((_, meaning) => meaning.is_empty()))
+}
+
 // Checks the rules against the machines. Repeating a rule is harmless.
 pub fn Rulebook.new(old_machine: Machine, new_machine: Machine, rules: [Rule]) -> Rulebook
     fails BadRule {

@@ -9,20 +9,20 @@ fn Comparison.steps(
   allowed_by: Version,
   old_id: StateId,
   new_id: StateId,
-  edit begun: Begun,
+  edit searches: Searches,
 ) -> List<List<Text>> {
   proved require old_id < @old_machine.names.size and new_id < @new_machine.names.size
-  proved require @is_right_about(begun)
+  proved require @is_right_about(searches)
 
-  claim are_distinct(result) and @is_right_about(begun)
+  claim are_distinct(result) and @is_right_about(searches)
   claim every step: List<Text> {
     result.has(step) == @is_step(allowed_by, old_id, new_id, step)
   }
 
-  if @openers.has(old_id) {
+  if @openers.group(@openers.leader(old_id)) is not none {
     return match allowed_by {
       :old_machine => @losses(old_id, new_id)
-      :new_machine => @gains(old_id, new_id, edit begun)
+      :new_machine => @gains(old_id, new_id, edit searches)
     }
   }
 
@@ -99,11 +99,16 @@ fn Comparison.losses(self, old_id: StateId, new_id: StateId) -> List<List<Text>>
   steps
 }
 
-fn Comparison.gains(self, old_id: StateId, new_id: StateId, edit begun: Begun) -> List<List<Text>> {
+fn Comparison.gains(
+  self,
+  old_id: StateId,
+  new_id: StateId,
+  edit searches: Searches,
+) -> List<List<Text>> {
   proved require old_id < @old_machine.names.size and new_id < @new_machine.names.size
-  proved require @is_right_about(begun)
+  proved require @is_right_about(searches)
 
-  claim are_distinct(result) and @is_right_about(begun)
+  claim are_distinct(result) and @is_right_about(searches)
   claim every run: List<Text> {
     result.has(run) == @is_step(:new_machine, old_id, new_id, run)
   }
@@ -111,7 +116,7 @@ fn Comparison.gains(self, old_id: StateId, new_id: StateId, edit begun: Begun) -
   var runs = Set<List<Text>>()
   lead_ins = @lead_ins(old_id)
   for lead_in in lead_ins {
-    invariant @is_right_about(begun)
+    invariant @is_right_about(searches)
     invariant every run in runs { @is_step(:new_machine, old_id, new_id, run) }
     invariant every run: List<Text> {
       if @is_step(:new_machine, old_id, new_id, run) {
@@ -119,7 +124,7 @@ fn Comparison.gains(self, old_id: StateId, new_id: StateId, edit begun: Begun) -
       }
     }
 
-    @add_gains(old_id, new_id, lead_in, edit runs, edit begun)
+    @add_gains(old_id, new_id, lead_in, edit runs, edit searches)
   }
 
   var sorted = runs.into_list()
@@ -137,12 +142,12 @@ fn Comparison.add_gains(
   new_id: StateId,
   lead_in: [Text],
   edit runs: Set<List<Text>>,
-  edit begun: Begun,
+  edit searches: Searches,
 ) {
   proved require old_id < @old_machine.names.size and new_id < @new_machine.names.size
-  proved require @is_right_about(begun) and @is_lead_in(@old_machine.names[old_id], lead_in)
+  proved require @is_right_about(searches) and @is_lead_in(@old_machine.names[old_id], lead_in)
 
-  claim @is_right_about(begun)
+  claim @is_right_about(searches)
   claim every run in runs {
     (old runs).has(run) or @is_step(:new_machine, old_id, new_id, run)
   }
@@ -155,9 +160,9 @@ fn Comparison.add_gains(
   }
 
   reached = @new_machine.follow(new_id, lead_in) else return
-  exits = @new_machine.moves[reached]
-  for event, _ in exits {
-    invariant @is_right_about(begun)
+  departures = @departures(old_id, lead_in, reached, edit searches)
+  for at, event in departures {
+    invariant @is_right_about(searches)
     invariant every run in runs {
       (old runs).has(run) or @is_step(:new_machine, old_id, new_id, run)
     }
@@ -165,7 +170,7 @@ fn Comparison.add_gains(
     invariant every run in old runs { runs.has(run) }
     invariant every run: List<Text> {
       if @is_step(:new_machine, old_id, new_id, run) and run[..run.size - 1] == lead_in {
-        runs.has(run) or _rest.has(run[run.size - 1])
+        runs.has(run) or departures[at..].has(run[run.size - 1])
       }
     }
 
@@ -177,7 +182,7 @@ fn Comparison.add_gains(
       }
     }
 
-    if not @search_for(old_id, run, edit begun) { runs.put(run) }
+    runs.put(run)
   }
 }
 

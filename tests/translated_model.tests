@@ -3,7 +3,7 @@
 import migrate {
   BadRule, Rule, RuleProblem, TranslatedDifference, TranslatedMigration, TranslatedRefusal, Version,
 }
-import ./drawn { Arrow, Drawing, DrawnRule, Naming, Rules, event_names, state_names }
+import ./drawn { Arrow, Drawing, DrawnRule, Letter, Naming, Rules, event_names, state_names }
 import ./model {
   Run, after_all, all_runs, events_from, expected_mapping, first_refusal, meaning_of,
 }
@@ -202,5 +202,19 @@ test "every answer by rules agrees with the model for busy machines" (
     Drawing { naming: 0, start: old_arrows[0].from, arrows: copy old_arrows[..] },
     Drawing { naming, start: new_arrows[0].from, arrows: copy new_arrows[..] },
     drawn_rules,
+  )
+}
+
+// Half of the events are dropped, so most of these have states that lead to each other by them.
+test "every answer by rules agrees with the model when many events are dropped" (
+  old_arrows: [Arrow; 14],
+  new_arrows: [Arrow; 24],
+  drawn_rules: [DrawnRule; 4],
+) {
+  check_drawings(
+    Drawing { naming: 0, start: old_arrows[0].from, arrows: copy old_arrows[..] },
+    Drawing { naming: 0, start: new_arrows[0].from, arrows: copy new_arrows[..] },
+    List.filled_by(2, i => DrawnRule { event: Letter(i), state: none, letters: [0; 3], size: 0 })
+      + drawn_rules[..],
   )
 }
