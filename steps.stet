@@ -114,13 +114,13 @@ fn Comparison.gains(
   }
 
   var runs = Set<List<Text>>()
-  lead_ins = @lead_ins(old_id)
-  for lead_in in lead_ins {
+  lead_ins = @doubtful_lead_ins(old_id, new_id)
+  for at, lead_in in lead_ins {
     invariant @is_right_about(searches)
     invariant every run in runs { @is_step(:new_machine, old_id, new_id, run) }
     invariant every run: List<Text> {
       if @is_step(:new_machine, old_id, new_id, run) {
-        runs.has(run) or _rest.has(run[..run.size - 1])
+        runs.has(run) or lead_ins[at..].has(run[..run.size - 1])
       }
     }
 
@@ -186,39 +186,48 @@ fn Comparison.add_gains(
   }
 }
 
-// What may come before a gain's last event: nothing, or part of what an old event stands for.
-fn Comparison.lead_ins(self, old_id: StateId) -> Set<List<Text>> {
-  proved require old_id < @old_machine.names.size
+// The lead-ins after which the new machine allows more than the old state's own transitions stand
+// for. Only those need a search.
+fn Comparison.doubtful_lead_ins(self, old_id: StateId, new_id: StateId) -> List<List<Text>> {
+  proved require old_id < @old_machine.names.size and new_id < @new_machine.names.size
 
+  claim every lead_in in result { @is_lead_in(@old_machine.names[old_id], lead_in) }
   claim every run: List<Text> {
-    result.has(run) == @is_lead_in(@old_machine.names[old_id], run)
+    if @is_step(:new_machine, old_id, new_id, run) { result.has(run[..run.size - 1]) }
   }
 
-  var runs = Set<List<Text>>()
-  runs.put([])
+  var doubtful = List<List<Text>>()
+  for lead_in, followers in @lead_ins(old_id) {
+    reached = @new_machine.follow(new_id, lead_in) else continue
+    if @new_machine.moves[reached].any((event, _) => not followers.has(event)) {
+      doubtful.push(lead_in)
+    }
+  }
+
+  doubtful
+}
+
+// What may come before a gain's last event: nothing, or part of what an old event stands for. Each
+// has the new events that come next in what the state's events stand for.
+fn Comparison.lead_ins(self, old_id: StateId) -> Map<List<Text>, Set<Str>> {
+  proved require old_id < @old_machine.names.size
+
+  var runs = Map<List<Text>, Set<Str>>(), firsts = Set<Str>()
   old_state = @old_machine.names[old_id]
   exits = @old_machine.moves[old_id]
   for event, _ in exits {
-    invariant runs.has([]) and every run in runs { @is_lead_in(old_state, run) }
-    invariant every done, _ in exits {
-      _rest.has(done) or every size in 1..@rulebook.meaning(old_state, done).size {
-        runs.has(@rulebook.meaning(old_state, done)[..size])
-      }
+    meaning = @rulebook.rule_for(old_state, event) else {
+      firsts.put(event)
+      continue
     }
 
-    meaning = @rulebook.rule_for(old_state, event) else continue
-    spec before = runs
+    firsts.put(meaning.first() else continue)
     for size in 1..meaning.size {
-      invariant every run in runs { @is_lead_in(old_state, run) }
-      invariant every run in before { runs.has(run) }
-      invariant every shorter in 1..size { runs.has(meaning[..shorter]) }
-
-      prove @old_machine.next(old_state, event) is not none
-        and @is_lead_in(old_state, meaning[..size])
-      runs.add(meaning[..size])
+      runs.get_or_insert(meaning[..size], Set()).put(meaning[size])
     }
   }
 
+  runs.put([], firsts)
   runs
 }
 

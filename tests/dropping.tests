@@ -1,6 +1,6 @@
 // Revisions that drop events, at sizes where a search from each state runs a test out of time.
-import migrate { TranslatedMigration }
-import ./revisions { checklist, counters, flattened, joined, menu, pages, skips }
+import migrate { Rule, Transition, TranslatedMigration }
+import ./revisions { Revision, checklist, counters, flattened, joined, menu, pages, skips }
 
 fn gains(migration: TranslatedMigration, limit: Size? = none) -> List<Text> {
   migration.differences(:new_machine, limit).map(gain => (gain.history + gain.step).join(" "))
@@ -63,4 +63,13 @@ test "any mix of dropped stages is cheap to compare, in any order" {
   is_same = has_way_back and addition is :nothing
   expect migration.has_same_behavior() == is_same
   expect gains(migration, limit: 100).size == if is_same { 0 } else { 100 }
+}
+
+// Searching for each of these would compare every rule with every other.
+test "a dropped menu is cheap when a step is inserted on each side of its events" {
+  flat = flattened(menu(4, 15))
+  after = flat.after.map(t => Transition("filing", t.event, "legal"))
+    + [Transition("open", "begin", "filing"), Transition("legal", "sign", "done")]
+  rules = flat.rules + flat.after.map(t => Rule(t.event, ["begin", t.event, "sign"]))
+  expect Revision { ..flat, after, rules }.migration().has_same_behavior()
 }
