@@ -74,7 +74,7 @@ fn Comparison.partings(self, allowed_by: Version, limit: Size?) -> List<Parting>
     }
 
     new_id = visit.new_id else continue
-    steps = @steps(allowed_by, visit.old_id, new_id, edit searches)
+    steps = @steps(allowed_by, visit.old_id, new_id, limit, edit searches)
     spec before = found
     spec all = steps
     for at, step in take steps {

@@ -3,26 +3,28 @@
 part of migrate
 
 // Lists them in the order in which a user is shown them. A loss is one old event, and a gain is a
-// run of new ones.
+// run of new ones. It may stop once it has as many as the limit.
 fn Comparison.steps(
   self,
   allowed_by: Version,
   old_id: StateId,
   new_id: StateId,
+  limit: Size?,
   edit searches: Searches,
 ) -> List<List<Text>> {
   proved require old_id < @old_machine.names.size and new_id < @new_machine.names.size
   proved require @is_right_about(searches)
 
   claim are_distinct(result) and @is_right_about(searches)
-  claim every step: List<Text> {
-    result.has(step) == @is_step(allowed_by, old_id, new_id, step)
+  claim every step in result { @is_step(allowed_by, old_id, new_id, step) }
+  claim is_at_limit(result.size, limit) or every step: List<Text> {
+    if @is_step(allowed_by, old_id, new_id, step) { result.has(step) }
   }
 
   if @openers.group(@openers.leader(old_id)) is not none {
     return match allowed_by {
       :old_machine => @losses(old_id, new_id)
-      :new_machine => @gains(old_id, new_id, edit searches)
+      :new_machine => @gains(old_id, new_id, limit, edit searches)
     }
   }
 
@@ -103,18 +105,21 @@ fn Comparison.gains(
   self,
   old_id: StateId,
   new_id: StateId,
+  limit: Size?,
   edit searches: Searches,
 ) -> List<List<Text>> {
   proved require old_id < @old_machine.names.size and new_id < @new_machine.names.size
   proved require @is_right_about(searches)
 
   claim are_distinct(result) and @is_right_about(searches)
-  claim every run: List<Text> {
-    result.has(run) == @is_step(:new_machine, old_id, new_id, run)
+  claim every run in result { @is_step(:new_machine, old_id, new_id, run) }
+  claim is_at_limit(result.size, limit) or every run: List<Text> {
+    if @is_step(:new_machine, old_id, new_id, run) { result.has(run) }
   }
 
   var runs = Set<List<Text>>()
-  lead_ins = @doubtful_lead_ins(old_id, new_id)
+  var lead_ins = @doubtful_lead_ins(old_id, new_id)
+  lead_ins.sort_by(lead_in => (lead_in.size, @new_machine.ranks(new_id, lead_in)))
   for at, lead_in in lead_ins {
     invariant @is_right_about(searches)
     invariant every run in runs { @is_step(:new_machine, old_id, new_id, run) }
@@ -125,17 +130,15 @@ fn Comparison.gains(
     }
 
     @add_gains(old_id, new_id, lead_in, edit runs, edit searches)
+    if is_at_limit(runs.size, limit) { break }
   }
 
-  var sorted = runs.into_list()
-  spec unsorted = sorted
-  prove are_distinct(unsorted)
-  sorted.sort_by(run => (run.size, @new_machine.ranks(new_id, run)))
-  prove is_permutation(sorted, unsorted)
-  sorted
+  runs.into_list()
 }
 
-// Adds the gains that are one event longer than a lead-in.
+fn is_at_limit(count: Int, limit: Size?) -> Bool { limit is some(most) and count >= most }
+
+// Adds the gains that are one event longer than a lead-in, in the new machine's order.
 fn Comparison.add_gains(
   self,
   old_id: StateId,

@@ -73,3 +73,20 @@ test "a dropped menu is cheap when a step is inserted on each side of its events
   rules = flat.rules + flat.after.map(t => Rule(t.event, ["begin", t.event, "sign"]))
   expect Revision { ..flat, after, rules }.migration().has_same_behavior()
 }
+
+// Each of the first pair's 20,000 gains takes a search down the whole chain.
+test "a limit stops the search partway through one pair's gains" {
+  files = List.filled_by(20_000, i => Transition("s0", "file{i}", "done"))
+  migration = flattened(files + skips(50_000)).with_veto().migration()
+  expect not migration.has_same_behavior()
+  expect gains(migration, limit: 2) == ["file0 veto", "file1 veto"]
+}
+
+// It asks many times, so that going down the chain each time would run the test out of time.
+test "an early difference doesn't pay for dropped events that it needn't look past" {
+  early = [Transition("s5", "pay", "done"), Transition("s5", "file", "done")]
+  revision = flattened(early + skips(50_000))
+  after = revision.after + [Transition("done", "refund", "closed")]
+  migration = Revision { ..revision, after }.migration()
+  for _ in 0..5_000 { expect not migration.has_same_behavior() }
+}
