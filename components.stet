@@ -13,9 +13,10 @@ pub fn Components.leader(self, node: Size) -> Size { @leaders.get(node) else nod
 pub fn Components.rank(self, node: Size) -> Size { @ranks.get(node) else 0 }
 
 // `edges` lists each node's targets. It searches from the roots first, in order, which gives what
-// lies below each of them neighboring ranks.
-pub fn Components.new(edges: [List<Size>], roots: [Size]) -> Components {
+// lies below each of them neighboring ranks. Each component is led by its heaviest node.
+pub fn Components.new(edges: [List<Size>], roots: [Size], take weights: List<Size>) -> Components {
   proved require is_graph(edges) and every root in roots { root < edges.size }
+  proved require weights.size == edges.size
 
   claim every node in 0..edges.size { result.is_right_about(edges, node) }
 
@@ -25,6 +26,7 @@ pub fn Components.new(edges: [List<Size>], roots: [Size]) -> Components {
       ranks: List.filled(edges.size, Size(0)),
     },
     marks: List.filled(edges.size, Mark.unseen),
+    weights,
   }
 
   for root in roots {
@@ -47,6 +49,7 @@ pub fn Components.new(edges: [List<Size>], roots: [Size]) -> Components {
 type Search {
   found: Components,
   marks: List<Mark>,
+  weights: List<Size>,
   // The nodes whose components aren't finished. Each leads to all that come after it.
   open: List<Size> = [],
   // Where each group of those begins that's known to be in one component.
@@ -130,12 +133,13 @@ fn Search.close_group(edit self, edges: [List<Size>]) {
   claim @pending.size == old @pending.size and @groups.size < old @groups.size
 
   first = @groups.pop() else panic("a group is open")
+  leader = @open[first..].max_by(node => @weights[node]) else panic("a group has a node")
   for at in first..@open.size {
     invariant @unseen_count() == (old self).unseen_count()
     invariant every node, mark in old @marks {
       if mark is :open(i) and first <= i < at {
         @marks[node] is :closed
-          and @found.leaders[node] == @open[first]
+          and @found.leaders[node] == leader
           and @found.ranks[node] == @finished.size
       } else {
         @marks[node] == mark
@@ -146,11 +150,11 @@ fn Search.close_group(edit self, edges: [List<Size>]) {
 
     member = @open[at]
     @marks[member] = :closed
-    @found.leaders[member] = @open[first]
+    @found.leaders[member] = leader
     @found.ranks[member] = @finished.size
   }
 
-  @finished.push(@open[first])
+  @finished.push(leader)
   @open.truncate(first)
 }
 
@@ -202,7 +206,7 @@ spec fn Search.is_valid(self, edges: [List<Size>]) -> Bool {
 }
 
 spec fn Search.is_in_shape(self, edges: [List<Size>]) -> Bool {
-  edges.size == @marks.size == @found.leaders.size == @found.ranks.size
+  edges.size == @marks.size == @weights.size == @found.leaders.size == @found.ranks.size
     and (every at, node in @open { node < edges.size and @marks[node] == :open(at) })
     and (every node, mark in @marks {
       if mark is :open(at) { at < @open.size and @open[at] == node }

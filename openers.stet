@@ -38,12 +38,13 @@ pub fn Openers.new(old_machine: Machine, rulebook: Rulebook, visits: [Visit]) ->
     List<List<StateId>>()
   }
 
-  // Searching from the nearest states first ranks them by the shape of the process, and not by the
-  // order in which they were mentioned.
   found = if skips.is_empty() {
     Components.empty()
   } else {
-    Components(skips, visits.map(visit => visit.old_id))
+    // Searching from the nearest states first ranks them by the shape of the process, and not by
+    // the order in which they were mentioned. A leader with many exits leaves few to be indexed.
+    roots = visits.map(visit => visit.old_id)
+    Components(skips, roots, old_machine.moves.map(exits => Size(exits.size)))
   }
 
   groups = find_groups(old_machine, rulebook, found)
