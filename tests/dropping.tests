@@ -88,5 +88,7 @@ test "an early difference doesn't pay for dropped events that it needn't look pa
   revision = flattened(early + skips(50_000))
   after = revision.after + [Transition("done", "refund", "closed")]
   migration = Revision { ..revision, after }.migration()
-  for _ in 0..5_000 { expect not migration.has_same_behavior() }
+  for _ in 0..5_000 {
+    expect gains(migration, limit: 1) == ["skip skip skip skip skip pay refund"]
+  }
 }
