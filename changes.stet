@@ -286,9 +286,6 @@ internal proof fn departure_is_a_gain(
       events[1..],
       rest,
     )
-    finishing_carries_back(comparison, Progress { old_id, done: 0 }, run, event, Progress {
-      old_id: next_id,
-      done: meaning.size,
-    })
+    beginning_carries_back(comparison, old_id, event, next_id, run)
   }
 }

@@ -30,14 +30,36 @@ fn Comparison.departures(
   new_id: StateId,
   edit searches: Searches,
 ) -> List<Text> {
+  proved require old_id < @old_machine.names.size and new_id < @new_machine.names.size
+  proved require @is_right_about(searches)
+
+  claim @is_right_about(searches)
+  claim every event: Text {
+    result.has(event)
+      == (@new_machine.moves[new_id].has(event)
+        and not @could_begin(@old_machine.names[old_id], lead_in + [event]))
+  }
+
   exits = @new_machine.moves[new_id]
   question = Question { lead_in, exits }
   start = Progress { old_id: @openers.leader(old_id), done: 0 }
   has_try = searches.use_try(lead_in, new_id)
-  positions = @search(start, question, has_try, edit searches.allowance) else {
+  positions = if @search(start, question, has_try, edit searches.allowance) is some(found) {
+    found
+  } else {
     edit table = searches.tables.get_or_insert_by(new_id, () => Table(exits.size))
-    @fill(edit table, start, question)
-    return table.unexpected(start, lead_in).map(position => exits.key_at(position))
+    @look_up(edit table, start, question)
+  }
+
+  prove every event, _ in exits {
+    exits.position(event) is some(position)
+      and positions.has(position) != @could_begin(@old_machine.names[old_id], lead_in + [event])
+  } by {
+    leader_begins_alike(self, old_id, lead_in + [event])
+    if exits.position(event) is some(at) {
+      prove lead_in[0..] + [exits.key_at(at)] == lead_in + [event]
+      prove positions.has(at) != @expects_at(start, question, at)
+    }
   }
 
   positions.map(position => exits.key_at(position))
@@ -59,9 +81,21 @@ fn Comparison.search(
   has_try: Bool,
   edit allowance: Size,
 ) -> List<Size>? {
+  proved require @is_within(start, question.lead_in)
+
+  claim if result is some(positions) { @are_unexpected(positions, start, question) }
+
   // What's been found from `at` on is the search's queue.
   var found = Set.of([start]), expected = Set<Size>(), at: Size = 0
   while at < found.size and expected.size < question.exits.size {
+    decreases @old_machine.names.size * (question.lead_in.size + 1) - at
+
+    invariant at <= found.size and found.has(start)
+    invariant every position in expected { @expects_at(start, question, position) }
+    invariant every next in found { next == start or @is_advance(start, next, question) }
+    invariant every i in 0..at { @is_expanded(found.key_at(i), found, expected, question) }
+
+    proof nothing_is_found_twice(self, found, question.lead_in)
     progress = found.key_at(at)
     if allowance == 0 and not (has_try and progress.done == 0) { return none }
     outlook = @outlook(progress, question)
@@ -71,12 +105,76 @@ fn Comparison.search(
     at += 1
   }
 
-  var positions = List<Size>()
-  for position in 0..question.exits.size {
-    if not expected.has(position) { positions.push(position) }
+  prove every position: Size {
+    if @expects_at(start, question, position) { expected.has(position) }
+  } by {
+    if at == found.size {
+      nothing_else_is_expected(self, start, found, expected, question, position)
+    } else if not expected.has(position) {
+      pigeonhole_in_range(expected.keys() + [position], each => each, 0, question.exits.size)
+    }
   }
 
-  positions
+  var unexpected = List<Size>()
+  for position in 0..question.exits.size {
+    invariant every listed: Size {
+      unexpected.has(listed) == (listed < position and not expected.has(listed))
+    }
+
+    if not expected.has(position) { unexpected.push(position) }
+  }
+
+  unexpected
+}
+
+spec fn Comparison.are_unexpected(
+  self,
+  positions: [Size],
+  from: Progress,
+  question: Question,
+) -> Bool {
+  every position: Size {
+    positions.has(position)
+      == (position < question.exits.size and not @expects_at(from, question, position))
+  }
+}
+
+// Whatever is expected here has been seen, or is expected somewhere further that's been found.
+spec fn Comparison.is_expanded(
+  self,
+  from: Progress,
+  found: Set<Progress>,
+  expected: Set<Size>,
+  question: Question,
+) -> Bool {
+  every position: Size {
+    if @expects_at(from, question, position) {
+      expected.has(position) or any next in found {
+        @is_further(next, from) and @expects_at(next, question, position)
+      }
+    }
+  }
+}
+
+proof fn nothing_else_is_expected(
+  comparison: Comparison,
+  from: Progress,
+  found: Set<Progress>,
+  expected: Set<Size>,
+  question: Question,
+  position: Size,
+) {
+  require every progress in found { comparison.is_expanded(progress, found, expected, question) }
+  require found.has(from), comparison.expects_at(from, question, position)
+  decreases (question.lead_in.size - from.done, comparison.openers.rank(from.old_id))
+
+  claim expected.has(position)
+
+  if found.keys().first_where(
+    to => comparison.is_further(to, from) and comparison.expects_at(to, question, position)
+  ) is some(next) {
+    nothing_else_is_expected(comparison, next, found, expected, question, position)
+  }
 }
 
 spec fn Comparison.is_right_about(self, searches: Searches) -> Bool {

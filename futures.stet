@@ -18,22 +18,58 @@ data Outlook {
 }
 
 fn Comparison.outlook(self, from: Progress, question: Question) -> Outlook {
+  proved require @is_within(from, question.lead_in)
+
+  claim result.from == from and @is_right_outlook(result, question)
+
   var outlook = Outlook { from }
   if @openers.group(from.old_id) is some(group) {
     outlook.nexts = group.skips_to.map(old_id => Progress { old_id, done: from.done })
   }
 
-  if question.lead_in.get(from.done) is some(event) {
-    for opener in @openers_of(from.old_id, event) { @follow(opener, question, edit outlook) }
-  } else {
-    outlook.expected = @first_events(from.old_id, question.exits)
+  prove every next in outlook.nexts { @is_advance(from, next, question) } by {
+    skip_is_an_advance(self, from, next, question)
   }
 
+  spec skipped_to = outlook.nexts
+  if question.lead_in.get(from.done) is some(event) {
+    alike = @openers_of(from.old_id, event)
+    for at, opener in alike {
+      invariant outlook.from == from and @is_sound(outlook, question)
+      invariant skipped_to.is_prefix_of(outlook.nexts)
+      invariant every earlier in alike[..at] { @takes_in(outlook, earlier, question) }
+
+      @follow(opener, question, edit outlook)
+    }
+  } else {
+    outlook.expected = @first_events(from.old_id, question.exits)
+    prove every position in outlook.expected { @expects_at(from, question, position) } by {
+      first_event_is_expected(self, from, question, position)
+    }
+  }
+
+  prove @is_sound(outlook, question)
+  prove every opener: Opener {
+    if @is_in_group(opener, from.old_id) { @takes_in(outlook, opener, question) }
+  } by {
+    opener_is_listed(self, opener, from.old_id)
+  }
+
+  proof outlook_is_complete(self, outlook, question)
   outlook
 }
 
 // The group's transitions whose translations start with this event.
 fn Comparison.openers_of(self, leader: StateId, first: Str) -> List<Opener> {
+  proved require @is_leader(leader)
+
+  claim every opener in result { @opens_with(opener, leader, first) }
+  claim every opener: Opener {
+    if @opens_with(opener, leader, first) { result.has(opener) }
+  } by {
+    opener_is_listed(self, opener, leader)
+  }
+
   var found = List<Opener>()
   if @openers.group(leader) is some(group) and group.by_first.get(first) is some(alike) {
     found.extend(alike)
@@ -49,14 +85,39 @@ fn Comparison.openers_of(self, leader: StateId, first: Str) -> List<Opener> {
 
 // The positions of the exits that the translation of one of the group's transitions starts with.
 fn Comparison.first_events(self, leader: StateId, exits: Map<Text, StateId>) -> List<Size> {
+  proved require @is_leader(leader)
+
+  claim every position: Size {
+    result.has(position)
+      == (position < exits.size and @is_first_event(leader, exits.key_at(position)))
+  }
+
   var positions = List<Size>()
-  for event, _ in @old_machine.moves[leader] {
+  moves = @old_machine.moves[leader]
+  for event, _ in moves {
+    invariant every listed: Size {
+      positions.has(listed)
+        == (listed < exits.size
+          and @is_plain_exit(leader, exits.key_at(listed))
+          and not _rest.has(exits.key_at(listed)))
+    }
+
     position = exits.position(event) else continue
     if @rulebook.rule_for(@old_machine.names[leader], event) is none { positions.push(position) }
   }
 
   if @openers.group(leader) is some(group) {
-    for first, _ in group.by_first { positions.push(exits.position(first) else continue) }
+    for first, _ in group.by_first {
+      invariant every listed: Size {
+        positions.has(listed)
+          == (listed < exits.size
+            and (@is_plain_exit(leader, exits.key_at(listed))
+              or (group.by_first.has(exits.key_at(listed))
+                and not _rest.has(exits.key_at(listed)))))
+      }
+
+      positions.push(exits.position(first) else continue)
+    }
   }
 
   positions
@@ -64,6 +125,15 @@ fn Comparison.first_events(self, leader: StateId, exits: Map<Text, StateId>) -> 
 
 // Adds what comes of a transition whose translation starts as the rest of the lead-in does.
 fn Comparison.follow(self, opener: Opener, question: Question, edit outlook: Outlook) {
+  proved require @is_within(outlook.from, question.lead_in) and @is_sound(outlook, question)
+  proved require question.lead_in.get(outlook.from.done) is some(first)
+    and @opens_with(opener, outlook.from.old_id, first)
+
+  claim outlook.from == old outlook.from and @is_sound(outlook, question)
+  claim (old outlook.expected).is_prefix_of(outlook.expected)
+    and (old outlook.nexts).is_prefix_of(outlook.nexts)
+  claim @takes_in(outlook, opener, question)
+
   moves = @old_machine.moves[opener.from]
   done = outlook.from.done
   rest = question.lead_in[done..]
@@ -71,10 +141,14 @@ fn Comparison.follow(self, opener: Opener, question: Question, edit outlook: Out
     else rest[..1]
   if meaning.first_items(rest.size) != rest.first_items(meaning.size) { return }
   if meaning.get(rest.size) is some(event) {
-    outlook.expected.push(question.exits.position(event) else return)
+    position = question.exits.position(event) else return
+    proof opener_begins(self, opener, outlook.from.old_id, rest + [question.exits.key_at(position)])
+    outlook.expected.push(position)
   } else {
     old_id = @openers.leader(moves.value_at(opener.position))
-    outlook.nexts.push(Progress { old_id, done: done + meaning.size })
+    next = Progress { old_id, done: done + meaning.size }
+    proof opener_is_an_advance(self, opener, outlook.from, next, question)
+    outlook.nexts.push(next)
   }
 }
 
@@ -111,65 +185,84 @@ spec fn Comparison.expects(
     and @could_begin(@old_machine.names[old_id], lead_in + [exits.key_at(position)])
 }
 
-spec fn Comparison.is_within(self, progress: Progress, run: [Text]) -> Bool {
-  progress.old_id < @old_machine.names.size and progress.done <= run.size
-}
-
-spec fn Comparison.could_finish(self, progress: Progress, run: [Text]) -> Bool {
-  @is_within(progress, run)
-    and @could_begin(@old_machine.names[progress.old_id], run[progress.done..])
-}
-
-spec fn Comparison.is_advance(
+spec fn Comparison.expects_at(
   self,
-  from: Progress,
-  run: [Text],
-  event: Text,
-  to: Progress,
+  progress: Progress,
+  question: Question,
+  position: Size,
 ) -> Bool {
-  if not @is_within(from, run) { return false }
-  meaning = @rulebook.meaning(@old_machine.names[from.old_id], event)
-  @old_machine.step(from.old_id, event) == to.old_id
-    and to.done == min(from.done + meaning.size, run.size)
-    and meaning[..to.done - from.done] == run[from.done..to.done]
+  progress.done <= question.lead_in.size
+    and @expects(progress.old_id, question.lead_in[progress.done..], question.exits, position)
 }
 
-proof fn empty_run_is_begun(comparison: Comparison, old_state: Text) {
-  claim comparison.could_begin(old_state, [])
+spec fn Comparison.is_leader(self, old_id: StateId) -> Bool {
+  old_id < @old_machine.names.size and @openers.leader(old_id) == old_id
 }
 
-proof fn finishing_carries_back(
-  comparison: Comparison,
-  from: Progress,
-  run: [Text],
-  event: Text,
-  to: Progress,
-) {
-  require comparison.is_advance(from, run, event, to)
+spec fn Comparison.is_within(self, progress: Progress, lead_in: [Text]) -> Bool {
+  @is_leader(progress.old_id) and progress.done <= lead_in.size
+}
 
-  claim if comparison.could_finish(to, run) { comparison.could_finish(from, run) }
-
-  names = comparison.old_machine.names
-  prove every future: Future {
-    if comparison.begins(names[to.old_id], future.events, run[to.done..]) {
-      comparison.could_begin(names[from.old_id], run[from.done..])
-    }
-  } by {
-    longer = Future { events: [event] + future.events }
-    prove longer.events[1..] == future.events
-    prove comparison.begins(names[from.old_id], longer.events, run[from.done..])
+// An exit is expected just when the outlook lists it, or it's expected from one of the nexts.
+spec fn Comparison.is_right_outlook(self, outlook: Outlook, question: Question) -> Bool {
+  @is_sound(outlook, question) and every position: Size {
+    if @expects_at(outlook.from, question, position) { @explains(outlook, question, position) }
   }
 }
 
-proof fn nothing_is_found_twice(comparison: Comparison, found: Set<Progress>, run: [Text]) {
-  require every progress in found.keys() { comparison.is_within(progress, run) }
+spec fn Comparison.is_sound(self, outlook: Outlook, question: Question) -> Bool {
+  (every position in outlook.expected { @expects_at(outlook.from, question, position) })
+    and every next in outlook.nexts { @is_advance(outlook.from, next, question) }
+}
 
-  claim found.size <= comparison.old_machine.names.size * (run.size + 1)
+spec fn Comparison.explains(self, outlook: Outlook, question: Question, position: Size) -> Bool {
+  outlook.expected.has(position)
+    or any next in outlook.nexts { @expects_at(next, question, position) }
+}
 
-  pigeonhole_in_range(
-    found.keys(),
-    progress => progress.old_id * (run.size + 1) + progress.done,
-    0,
-    comparison.old_machine.names.size * (run.size + 1),
-  )
+spec fn Comparison.is_advance(self, from: Progress, to: Progress, question: Question) -> Bool {
+  @is_within(to, question.lead_in) and @is_further(to, from) and every position: Size {
+    if @expects_at(to, question, position) { @expects_at(from, question, position) }
+  }
+}
+
+// A search never goes round in a circle, since each step is further by this measure.
+spec fn Comparison.is_further(self, a: Progress, b: Progress) -> Bool {
+  a.done > b.done or (a.done == b.done and @openers.rank(a.old_id) < @openers.rank(b.old_id))
+}
+
+spec fn Comparison.is_in_group(self, opener: Opener, leader: StateId) -> Bool {
+  opener.is_in(@old_machine) and @openers.leader(opener.from) == leader
+}
+
+spec fn Comparison.opens_with(self, opener: Opener, leader: StateId, first: Str) -> Bool {
+  @is_in_group(opener, leader) and opener.meaning(@old_machine, @rulebook).first() == first
+}
+
+spec fn Comparison.is_plain_exit(self, old_id: StateId, event: Str) -> Bool {
+  old_id < @old_machine.names.size
+    and @old_machine.moves[old_id].has(event)
+    and @rulebook.rule_for(@old_machine.names[old_id], event) is none
+}
+
+spec fn Comparison.is_first_event(self, leader: StateId, event: Str) -> Bool {
+  @is_plain_exit(leader, event)
+    or (@openers.group(leader) is some(group) and group.by_first.has(event))
+}
+
+// The outlook has whatever comes of this transition.
+spec fn Comparison.takes_in(self, outlook: Outlook, opener: Opener, question: Question) -> Bool {
+  if not opener.is_in(@old_machine) or outlook.from.done > question.lead_in.size { return false }
+  meaning = opener.meaning(@old_machine, @rulebook)
+  rest = question.lead_in[outlook.from.done..]
+  if meaning.is_prefix_of(rest) {
+    to = @openers.leader(opener.target(@old_machine))
+    return (meaning.size == 0 and to == outlook.from.old_id) or any next in outlook.nexts {
+      next.old_id == to and next.done == outlook.from.done + meaning.size
+    }
+  }
+
+  if meaning.size <= rest.size or not rest.is_prefix_of(meaning) { return true }
+  position = question.exits.position(meaning[rest.size]) else return true
+  outlook.expected.has(position)
 }

@@ -7,16 +7,26 @@ pub module
 must not panic
 must terminate
 
+import ./components { Steps, leads_within }
 import ./exploration { Exploration, history_is_visited, path_leads_there }
 import ./machine { StateId, refusal_is_final, replay_continues }
-import ./openers { Opener, Openers }
+import ./openers { Opener, Openers, has_skip }
 import ./origins { origins_of }
 import ./rules {
   Rulebook, are_valid, is_first_bad_rule, meaning_by, translation_continues, translation_only_grows,
 }
 import ./spans { Spans }
 
-part changes, comparison, departures, differences, futures, recent, steps, tables, translated
+part changes
+part comparison
+part departures
+part differences
+part futures
+part futures_lemmas
+part recent
+part steps
+part tables
+part translated
 
 pub type Machine = machine.Machine
 pub type Transition = machine.Transition

@@ -51,9 +51,8 @@ test "a table answers as a plain search does, whatever it was asked before" (
       lead_in = letters[old_id % 3..].map(letter => event_names[letter])
       question = Question { lead_in, exits: new_machine.moves[0] }
       start = Progress { old_id: comparison.openers.leader(old_id), done: 0 }
-      comparison.fill(edit table, start, question)
       expect comparison.search(start, question, true, edit allowance)
-        == table.unexpected(start, lead_in)
+        == comparison.look_up(edit table, start, question)
     }
   }
 }

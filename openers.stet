@@ -9,7 +9,7 @@ import ./machine { Machine, StateId }
 import ./rules { Rulebook }
 
 pub type Openers {
-  pub readonly components: Components,
+  components: Components,
   // By leader. A state in which no rule applies is a group of its own, and isn't listed.
   groups: List<Group?>,
   // For each state, where its skips lead. It's empty if no event is dropped.
@@ -32,6 +32,10 @@ pub fn Openers.new(old_machine: Machine, rulebook: Rulebook, visits: [Visit]) ->
 
   claim result.cover(old_machine, rulebook)
 
+  if rulebook.is_empty() {
+    return Openers { components: Components.empty(), groups: [], skips: proof_only([]) }
+  }
+
   skips = if rulebook.drops_events() {
     find_skips(old_machine, rulebook)
   } else {
@@ -52,6 +56,8 @@ pub fn Openers.new(old_machine: Machine, rulebook: Rulebook, visits: [Visit]) ->
 }
 
 pub fn Openers.leader(self, old_id: StateId) -> StateId { @components.leader(old_id) }
+
+pub fn Openers.rank(self, old_id: StateId) -> Size { @components.rank(old_id) }
 
 pub fn Openers.group(self, leader: StateId) -> read Group? { try try @groups.get(leader) }
 
@@ -88,25 +94,26 @@ fn find_groups(old_machine: Machine, rulebook: Rulebook, found: Components) -> L
   }
 
   claim are_sound(result, old_machine, rulebook, found)
-  claim every from in 0..old_machine.names.size {
-    lists_exits(result, old_machine, rulebook, found, from)
-  }
+  claim every opener: Opener { is_listed(opener, result, old_machine, rulebook, found) }
 
   var groups = List<Group?>()
-  if rulebook.is_empty() { return groups }
   groups.grow_to(old_machine.names.size, none)
   for from, exits in old_machine.moves {
     invariant are_sound(groups, old_machine, rulebook, found)
-    invariant every done in 0..from { lists_exits(groups, old_machine, rulebook, found, done) }
+    invariant every done: Opener {
+      done.from >= from or is_listed(done, groups, old_machine, rulebook, found)
+    }
 
     leader = found.leader(from)
     for position in 0..exits.size {
       invariant are_sound(groups, old_machine, rulebook, found)
-      invariant every done in 0..from { lists_exits(groups, old_machine, rulebook, found, done) }
-      invariant every done in 0..position {
-        lists_exit(groups, old_machine, rulebook, found, from, done)
+      invariant every done: Opener {
+        if done.from < from or (done.from == from and done.position < position) {
+          is_listed(done, groups, old_machine, rulebook, found)
+        }
       }
 
+      opener = Opener { from, position }
       event = exits.key_at(position)
       to = exits.value_at(position)
       rule = rulebook.rule_for(old_machine.names[from], event)
@@ -115,7 +122,7 @@ fn find_groups(old_machine: Machine, rulebook: Rulebook, found: Components) -> L
       edit group = groups[leader] else panic("it was just added")
       first: Str? = if rule is some(meaning) { meaning.first() } else { event }
       if first is some(new_event) {
-        group.by_first.get_or_insert(new_event, []).push(Opener { from, position })
+        group.by_first.get_or_insert(new_event, []).push(opener)
       } else if found.leader(to) != leader {
         group.skips_to.add(found.leader(to))
       }
@@ -126,17 +133,22 @@ fn find_groups(old_machine: Machine, rulebook: Rulebook, found: Components) -> L
 }
 
 pub spec fn Openers.cover(self, old_machine: Machine, rulebook: Rulebook) -> Bool {
+  opaque
+
   are_sound(@groups, old_machine, rulebook, @components)
-    and (@skips.is_empty() or lists_skips(@skips, old_machine, rulebook))
-    and every old_id in 0..old_machine.names.size {
-      lists_exits(@groups, old_machine, rulebook, @components, old_id)
-        and if @skips.is_empty() {
-          @leader(old_id) == old_id
-            and every to: StateId { not has_skip(old_machine, rulebook, old_id, to) }
-        } else {
-          @components.is_right_about(@skips, old_id)
-        }
+    and (every opener: Opener { @list(opener, old_machine, rulebook) })
+    and @are_grouped_rightly(old_machine, rulebook)
+}
+
+spec fn Openers.are_grouped_rightly(self, old_machine: Machine, rulebook: Rulebook) -> Bool {
+  if @skips.is_empty() {
+    return every from: StateId, to: StateId {
+      @leader(from) == from and not has_skip(old_machine, rulebook, from, to)
     }
+  }
+
+  lists_skips(@skips, old_machine, rulebook)
+    and every old_id in 0..old_machine.names.size { @components.is_right_about(@skips, old_id) }
 }
 
 pub spec fn has_skip(old_machine: Machine, rulebook: Rulebook, from: StateId, to: StateId) -> Bool {
@@ -159,60 +171,78 @@ spec fn are_sound(
   found: Components,
 ) -> Bool {
   every leader, listed in groups {
-    if listed is some(group) {
-      (every next in group.skips_to {
-        next != leader and any from: StateId, to: StateId {
-          has_skip(old_machine, rulebook, from, to)
-            and found.leader(from) == leader
-            and found.leader(to) == next
-        }
-      })
-        and every first, alike in group.by_first {
-          alike.size > 0 and every opener in alike {
-            opener.from < old_machine.names.size
-              and found.leader(opener.from) == leader
-              and opener.position < old_machine.moves[opener.from].size
-              and rulebook.meaning(
-                old_machine.names[opener.from],
-                old_machine.moves[opener.from].key_at(opener.position),
-              ).first() == first
-          }
-        }
+    if listed is some(group) { group.is_sound(leader, old_machine, rulebook, found) }
+  }
+}
+
+spec fn Group.is_sound(
+  self,
+  leader: Int,
+  old_machine: Machine,
+  rulebook: Rulebook,
+  found: Components,
+) -> Bool {
+  (every next in @skips_to {
+    next != leader and any opener: Opener {
+      opener.is_in(old_machine)
+        and found.leader(opener.from) == leader
+        and opener.meaning(old_machine, rulebook).size == 0
+        and found.leader(opener.target(old_machine)) == next
     }
-  }
+  })
+    and every first, alike in @by_first {
+      alike.size > 0 and every opener in alike {
+        opener.is_in(old_machine)
+          and found.leader(opener.from) == leader
+          and opener.meaning(old_machine, rulebook).first() == first
+      }
+    }
 }
 
-spec fn lists_exits(
+pub spec fn Openers.list(self, opener: Opener, old_machine: Machine, rulebook: Rulebook) -> Bool {
+  is_listed(opener, @groups, old_machine, rulebook, @components)
+}
+
+// Its group has the transition, unless it's one that a group leaves out.
+spec fn is_listed(
+  opener: Opener,
   groups: [Group?],
   old_machine: Machine,
   rulebook: Rulebook,
   found: Components,
-  from: StateId,
 ) -> Bool {
-  from < old_machine.names.size and every position in 0..old_machine.moves[from].size {
-    lists_exit(groups, old_machine, rulebook, found, from, position)
-  }
-}
-
-spec fn lists_exit(
-  groups: [Group?],
-  old_machine: Machine,
-  rulebook: Rulebook,
-  found: Components,
-  from: StateId,
-  position: Size,
-) -> Bool {
-  require from < old_machine.names.size and position < old_machine.moves[from].size
-
-  event = old_machine.moves[from].key_at(position)
-  to = old_machine.moves[from].value_at(position)
-  leader = found.leader(from)
-  if from == leader and rulebook.rule_for(old_machine.names[from], event) is none { return true }
+  if not opener.is_in(old_machine) { return true }
+  leader = found.leader(opener.from)
+  rule = rulebook.rule_for(old_machine.names[opener.from], opener.event(old_machine))
+  if opener.from == leader and rule is none { return true }
   if leader >= groups.size { return false }
   group = groups[leader] else return false
-  if rulebook.meaning(old_machine.names[from], event).first() is some(first) {
-    group.by_first.get(first) is some(alike) and alike.has(Opener { from, position })
-  } else {
-    found.leader(to) == leader or group.skips_to.has(found.leader(to))
+  if opener.meaning(old_machine, rulebook).first() is some(first) {
+    return group.by_first.get(first) is some(alike) and alike.has(opener)
   }
+
+  next = found.leader(opener.target(old_machine))
+  next == leader or group.skips_to.has(next)
+}
+
+pub spec fn Opener.is_in(self, old_machine: Machine) -> Bool {
+  @from < old_machine.names.size and @position < old_machine.moves[@from].size
+}
+
+pub spec fn Opener.event(self, old_machine: Machine) -> Text {
+  require @is_in(old_machine)
+
+  old_machine.moves[@from].key_at(@position)
+}
+
+pub spec fn Opener.target(self, old_machine: Machine) -> StateId {
+  require @is_in(old_machine)
+
+  old_machine.moves[@from].value_at(@position)
+}
+
+pub spec fn Opener.meaning(self, old_machine: Machine, rulebook: Rulebook) -> [Text] {
+  require @is_in(old_machine)
+
+  rulebook.meaning(old_machine.names[@from], @event(old_machine))
 }

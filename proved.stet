@@ -77,7 +77,14 @@ pub fn compare_with_renamed(
     replays_alike(old_machine, new_machine, names, history)
   }
 
-  Migration(old_machine, new_machine)
+  migration = Migration(old_machine, new_machine)
+  prove every allowed_by: Version, difference: Difference {
+    not migration.is_real(allowed_by, difference)
+  } by {
+    replays_alike(migration.old_machine, migration.new_machine, names, difference.events)
+  }
+
+  migration
 }
 
 // `names` gives each state a new name of its own, and `renamed` is the transitions under those

@@ -29,6 +29,7 @@ fn Comparison.steps(
   }
 
   // No rule applies in this old state, so there's nothing to translate or to search.
+  proof unlisted_state_has_no_rule(self, old_id)
   prove every step: List<Text> {
     @is_step(allowed_by, old_id, new_id, step) == @is_plain_step(allowed_by, old_id, new_id, step)
   } by {
@@ -200,7 +201,19 @@ fn Comparison.doubtful_lead_ins(self, old_id: StateId, new_id: StateId) -> List<
   }
 
   var doubtful = List<List<Text>>()
-  for lead_in, followers in @lead_ins(old_id) {
+  lead_ins = @lead_ins(old_id)
+  for lead_in, followers in lead_ins {
+    invariant every listed in doubtful { lead_ins.has(listed) }
+    invariant every run: List<Text> {
+      if @is_step(:new_machine, old_id, new_id, run) {
+        doubtful.has(run[..run.size - 1]) or _rest.has(run[..run.size - 1])
+      }
+    }
+
+    prove every run: List<Text> {
+      if run.size > 0 and run[..run.size - 1] == lead_in { run == lead_in + [run[run.size - 1]] }
+    }
+
     reached = @new_machine.follow(new_id, lead_in) else continue
     if @new_machine.moves[reached].any((event, _) => not followers.has(event)) {
       doubtful.push(lead_in)
@@ -215,23 +228,51 @@ fn Comparison.doubtful_lead_ins(self, old_id: StateId, new_id: StateId) -> List<
 fn Comparison.lead_ins(self, old_id: StateId) -> Map<List<Text>, Set<Str>> {
   proved require old_id < @old_machine.names.size
 
+  claim @are_lead_ins(result, @old_machine.names[old_id])
+  claim every run: List<Text> {
+    if @is_lead_in(@old_machine.names[old_id], run) { result.has(run) }
+  }
+
   var runs = Map<List<Text>, Set<Str>>(), firsts = Set<Str>()
   old_state = @old_machine.names[old_id]
   exits = @old_machine.moves[old_id]
   for event, _ in exits {
+    invariant @are_lead_ins(runs, old_state)
+      and every first in firsts { @could_begin(old_state, [first]) }
+    invariant every done, _ in exits {
+      _rest.has(done) or every size in 1..@rulebook.meaning(old_state, done).size {
+        runs.has(@rulebook.meaning(old_state, done)[..size])
+      }
+    }
+
+    proof meaning_is_begun(self, old_id, event)
     meaning = @rulebook.rule_for(old_state, event) else {
       firsts.put(event)
       continue
     }
 
     firsts.put(meaning.first() else continue)
+    spec before = runs
     for size in 1..meaning.size {
+      invariant @are_lead_ins(runs, old_state)
+      invariant every run, _ in before { runs.has(run) }
+      invariant every shorter in 1..size { runs.has(meaning[..shorter]) }
+
+      prove @old_machine.next(old_state, event) is not none
+        and @is_lead_in(old_state, meaning[..size])
       runs.get_or_insert(meaning[..size], Set()).put(meaning[size])
     }
   }
 
   runs.put([], firsts)
   runs
+}
+
+spec fn Comparison.are_lead_ins(self, runs: Map<List<Text>, Set<Str>>, old_state: Str) -> Bool {
+  every run, followers in runs {
+    @is_lead_in(old_state, run)
+      and every event in followers { @could_begin(old_state, run + [event]) }
+  }
 }
 
 // The run is empty, or goes partway through the translation of an event that the state allows.

@@ -17,32 +17,83 @@ fn Table.new(exit_count: Size) -> Table {
 }
 
 fn Table.answer(self, progress: Progress, lead_in: [Text]) -> read Spans? {
+  proved require progress.done <= lead_in.size
+
   (try @answers.get(lead_in[progress.done..])).get(progress.old_id)
 }
 
 // Returns the positions of the exits that aren't expected, in order.
-fn Table.unexpected(self, progress: Progress, lead_in: [Text]) -> List<Size> {
-  answer = @answer(progress, lead_in) else panic("the table has been filled")
-  (answer.gaps(@met.size).map(number => @met.key_at(number)) + @unmet).sorted()
+fn Comparison.look_up(self, edit table: Table, start: Progress, question: Question) -> List<Size> {
+  proved require @is_within(start, question.lead_in) and @is_right_table(table, question.exits)
+
+  claim @is_right_table(table, question.exits) and @are_unexpected(result, start, question)
+
+  if table.answer(start, question.lead_in) is none { @fill(edit table, start, question) }
+  answer = table.answer(start, question.lead_in) else panic("the table has been filled")
+  var positions = answer.gaps(table.met.size).map(number => table.met.key_at(number)) + table.unmet
+  prove @are_unexpected(positions, start, question)
+  positions.sort()
+  positions
 }
 
 // Adds the answers for the start and for all that it leads to, furthest first.
 fn Comparison.fill(self, edit table: Table, start: Progress, question: Question) {
+  proved require @is_within(start, question.lead_in) and @is_right_table(table, question.exits)
+
+  claim @is_right_table(table, question.exits) and table.has_answer(start, question.lead_in)
+
   lead_in = question.lead_in
-  if table.answer(start, lead_in) is not none { return }
   var outlooks = @unanswered(table, start, question)
-  outlooks.sort_by_int(outlook => @openers.components.rank(outlook.from.old_id))
+  spec unsorted = outlooks
+  outlooks.sort_by_int(outlook => @openers.rank(outlook.from.old_id))
   outlooks.sort_by_int(outlook => -outlook.from.done)
-  for outlook in take outlooks { table.add(outlook, lead_in) }
+  spec sorted = outlooks
+  prove is_permutation(sorted, unsorted)
+  proof order_keeps_closure(self, unsorted, sorted, table, question)
+  prove every j in 0..sorted.size {
+    every i in 0..j { not @is_further(sorted[j].from, sorted[i].from) }
+  }
+
+  for at, outlook in take outlooks {
+    invariant @has_right_answers(table, question.exits) and table.extends(old table, lead_in)
+    invariant every i in 0..at { table.has_answer(sorted[i].from, lead_in) }
+
+    @add_answer(edit table, outlook, question)
+  }
+
   table.unmet.retain(position => not table.met.has(position))
 }
 
 fn Comparison.unanswered(self, table: Table, start: Progress, question: Question) -> List<Outlook> {
+  proved require @is_within(start, question.lead_in)
+
+  claim result.size > 0 and result[0].from == start and @are_closed(result, table, question)
+
   // What's been found but has no outlook yet is the search's queue.
   var found = Set.of([start]), outlooks = List<Outlook>()
   while outlooks.size < found.size {
+    decreases @old_machine.names.size * (question.lead_in.size + 1) - outlooks.size
+
+    invariant outlooks.size <= found.size and found.size > 0 and found.key_at(0) == start
+    invariant every progress in found { @is_within(progress, question.lead_in) }
+    invariant every i, listed in outlooks {
+      listed.from == found.key_at(i)
+        and @is_right_outlook(listed, question)
+        and every next in listed.nexts {
+          found.has(next) or table.has_answer(next, question.lead_in)
+        }
+    }
+
+    proof nothing_is_found_twice(self, found, question.lead_in)
     outlook = @outlook(found.key_at(outlooks.size), question)
-    for next in outlook.nexts {
+    spec before = found.keys()
+    for at, next in outlook.nexts {
+      invariant before.is_prefix_of(found.keys())
+      invariant every progress in found { @is_within(progress, question.lead_in) }
+      invariant every done in outlook.nexts[..at] {
+        found.has(done) or table.has_answer(done, question.lead_in)
+      }
+
       if table.answer(next, question.lead_in) is none { found.add(next) }
     }
 
@@ -52,14 +103,86 @@ fn Comparison.unanswered(self, table: Table, start: Progress, question: Question
   outlooks
 }
 
-fn Table.add(edit self, outlook: Outlook, lead_in: [Text]) {
-  @met.extend(outlook.expected)
-  answer = Spans.union(
-    outlook.expected.map(position => Size(@met.position(position) else panic("it was just added"))),
-    outlook.nexts.map(next => copy (@answer(next, lead_in) else panic("the furthest come first"))),
-  )
+fn Comparison.add_answer(self, edit table: Table, outlook: Outlook, question: Question) {
+  proved require @has_right_answers(table, question.exits)
+  proved require @is_within(outlook.from, question.lead_in) and @is_right_outlook(outlook, question)
+  proved require every next in outlook.nexts { table.has_answer(next, question.lead_in) }
 
-  @answers.get_or_insert(lead_in[outlook.from.done..], Map())[outlook.from.old_id] = answer
+  claim @has_right_answers(table, question.exits) and table.extends(old table, question.lead_in)
+  claim table.has_answer(outlook.from, question.lead_in)
+
+  further = outlook.nexts.map(next => {
+    copy (table.answer(next, question.lead_in) else panic("the furthest come first"))
+  })
+
+  numbers = number_all(edit table.met, outlook.expected)
+  answer = Spans.union(numbers, further)
+  prove @has_right_answers(table, question.exits)
+  prove every i, next in outlook.nexts {
+    @is_right_answer(
+      further[i],
+      table.met,
+      next.old_id,
+      question.lead_in[next.done..],
+      question.exits,
+    )
+  }
+
+  rest = question.lead_in[outlook.from.done..]
+  prove @is_right_answer(answer, table.met, outlook.from.old_id, rest, question.exits)
+  table.answers.get_or_insert(rest, Map())[outlook.from.old_id] = answer
+}
+
+// Returns each exit's number, giving the next ones to those that are new.
+fn number_all(edit met: Set<Size>, positions: [Size]) -> List<Size> {
+  claim (old met).keys().is_prefix_of(met.keys())
+  claim every position: Size {
+    met.has(position) == ((old met).has(position) or positions.has(position))
+  }
+
+  claim result.size == positions.size
+    and every i, number in result { met.position(positions[i]) == number }
+
+  var numbers = List<Size>()
+  for at, position in positions {
+    invariant (old met).keys().is_prefix_of(met.keys())
+    invariant every other: Size {
+      met.has(other) == ((old met).has(other) or positions[..at].has(other))
+    }
+
+    invariant numbers.size == at
+      and every i, number in numbers { met.position(positions[i]) == number }
+
+    met.add(position)
+    numbers.push(met.position(position) else panic("it was just added"))
+  }
+
+  numbers
+}
+
+spec fn Table.has_answer(self, progress: Progress, lead_in: [Text]) -> Bool {
+  progress.done <= lead_in.size
+    and @answers.get(lead_in[progress.done..]) is some(by_group)
+    and by_group.has(progress.old_id)
+}
+
+spec fn Table.extends(self, earlier: Table, lead_in: [Text]) -> Bool {
+  @unmet == earlier.unmet
+    and (every position in earlier.met { @met.has(position) })
+    and every progress: Progress {
+      if earlier.has_answer(progress, lead_in) { @has_answer(progress, lead_in) }
+    }
+}
+
+// The outlooks are right, and each of their nexts has an answer or an outlook of its own.
+spec fn Comparison.are_closed(self, outlooks: [Outlook], table: Table, question: Question) -> Bool {
+  every outlook in outlooks {
+    @is_within(outlook.from, question.lead_in)
+      and @is_right_outlook(outlook, question)
+      and every next in outlook.nexts {
+        table.has_answer(next, question.lead_in) or any other in outlooks { other.from == next }
+      }
+  }
 }
 
 spec fn Comparison.is_right_table(self, table: Table, exits: Map<Text, StateId>) -> Bool {
@@ -71,17 +194,41 @@ spec fn Comparison.is_right_table(self, table: Table, exits: Map<Text, StateId>)
 spec fn Comparison.has_right_answers(self, table: Table, exits: Map<Text, StateId>) -> Bool {
   (every position in table.met { position < exits.size })
     and every rest, by_group in table.answers {
-      every old_id, answer in by_group {
-        (every number: Size {
-          if answer.has(number) { number < table.met.size }
-        })
-          and every position: Size {
-            holds(answer, table.met, position) == @expects(old_id, rest, exits, position)
-          }
-      }
+      every old_id, answer in by_group { @is_right_answer(answer, table.met, old_id, rest, exits) }
+    }
+}
+
+spec fn Comparison.is_right_answer(
+  self,
+  answer: Spans,
+  met: Set<Size>,
+  old_id: StateId,
+  rest: [Text],
+  exits: Map<Text, StateId>,
+) -> Bool {
+  (every number: Size {
+    if answer.has(number) { number < met.size }
+  })
+    and every position: Size {
+      holds(answer, met, position) == @expects(old_id, rest, exits, position)
     }
 }
 
 spec fn holds(answer: Spans, met: Set<Size>, position: Size) -> Bool {
   met.position(position) is some(number) and answer.has(number)
+}
+
+proof fn order_keeps_closure(
+  comparison: Comparison,
+  before: [Outlook],
+  after: [Outlook],
+  table: Table,
+  question: Question,
+) {
+  require is_permutation(after, before), comparison.are_closed(before, table, question)
+
+  claim comparison.are_closed(after, table, question)
+
+  prove every outlook in after { before.has(outlook) }
+  prove every outlook in before { after.has(outlook) }
 }
