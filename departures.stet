@@ -99,7 +99,7 @@ fn Comparison.search(
     progress = found.key_at(at)
     if allowance == 0 and not (has_try and progress.done == 0) { return none }
     outlook = @outlook(progress, question)
-    allowance -= min(allowance, 1 + outlook.expected.size + outlook.nexts.size)
+    allowance -= min(allowance, @steps_for(outlook))
     expected.extend(outlook.expected)
     found.extend(outlook.nexts)
     at += 1
@@ -125,6 +125,15 @@ fn Comparison.search(
   }
 
   unexpected
+}
+
+// Roughly what it took to work out an outlook, including the events that came to nothing.
+fn Comparison.steps_for(self, outlook: Outlook) -> Size {
+  proved require outlook.from.old_id < @old_machine.names.size
+
+  leader = outlook.from.old_id
+  listed = if @openers.group(leader) is some(group) { group.by_first.size } else { 0 }
+  1 + @old_machine.moves[leader].size + listed + outlook.expected.size + outlook.nexts.size
 }
 
 spec fn Comparison.are_unexpected(

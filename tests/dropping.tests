@@ -92,3 +92,12 @@ test "an early difference doesn't pay for dropped events that it needn't look pa
     expect gains(migration, limit: 1) == ["skip skip skip skip skip pay refund"]
   }
 }
+
+// The hub's events are all lost, so a search that looks through them finds next to nothing.
+test "many states that skip to one wide state don't each look through its events" {
+  entries = List.filled_by(100_000, i => Transition("s0", "pick{i}", "entry{i}"))
+  pays = [Transition("s0", "pay", "done"), Transition("hub", "pay", "done")]
+  revision = flattened(entries + entries.map(t => Transition(t.to, "skip", "hub")) + pays)
+  before = revision.before + List.filled_by(200_000, i => Transition("hub", "note{i}", "noted{i}"))
+  expect gains(Revision { ..revision, before }.migration()) == []
+}
