@@ -16,8 +16,11 @@ type Searches {
   tables: Map<StateId, Table> = Map(),
 }
 
-// Two are enough for the states on both sides of one dropped step.
-const tries_per_question = 2
+// A table's answers can be large only if the new state has many exits. Then it's worth a second
+// plain search to do without one, since a difference is often just one dropped step away.
+fn tries_for(exit_count: Size) -> Size {
+  if exit_count > 8 { 2 } else { 1 }
+}
 
 // Calls that only look at a small part of the machines never pay for a table.
 fn Comparison.begin_searches(self) -> Searches { Searches { allowance: @exploration.visits.size } }
@@ -43,7 +46,7 @@ fn Comparison.departures(
   exits = @new_machine.moves[new_id]
   question = Question { lead_in, exits }
   start = Progress { old_id: @openers.leader(old_id), done: 0 }
-  has_try = searches.use_try(lead_in, new_id)
+  has_try = searches.use_try(question, new_id)
   positions = if @search(start, question, has_try, edit searches.allowance) is some(found) {
     found
   } else {
@@ -65,8 +68,8 @@ fn Comparison.departures(
   positions.map(position => exits.key_at(position))
 }
 
-fn Searches.use_try(edit self, lead_in: [Text], new_id: StateId) -> Bool {
-  edit left = @tries.get_or_insert((copy lead_in, new_id), tries_per_question)
+fn Searches.use_try(edit self, question: Question, new_id: StateId) -> Bool {
+  edit left = @tries.get_or_insert((copy question.lead_in, new_id), tries_for(question.exits.size))
   if left == 0 { return false }
   left -= 1
   true
