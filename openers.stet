@@ -232,7 +232,7 @@ pub spec fn Opener.is_in(self, old_machine: Machine) -> Bool {
 pub spec fn Opener.event(self, old_machine: Machine) -> Text {
   require @is_in(old_machine)
 
-  old_machine.moves[@from].key_at(@position)
+  old_machine.moves[@from].entry_list()[@position].key
 }
 
 pub spec fn Opener.target(self, old_machine: Machine) -> StateId {
