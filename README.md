@@ -180,14 +180,39 @@ Exploring 100,000 renamed states with 10 events each took 0.2 s, and two unrelat
 such states took 1.3 s, for a million pairs. Placing 100,000 cases of 100 events took 0.6 s.
 
 Each pair can differ on every event, and each difference holds its whole sequence, so give a `limit` if
-the machines are large and far apart. The search stops there, and `has_same_behavior` stops at the first.
+the machines are large and far apart. The search stops there. `has_same_behavior` looks for one loss and
+then for one gain, and stops at the first that it finds.
 
 With a rule for each of the 10 events, exploring the 100,000 renamed states took 0.6 s, and finding that
-they have the same behavior 0.7 s. Placing or translating the 100,000 cases took 0.7 s. Where a rule
-applies, each run that might be a gain takes a search through the old events that could stand for it,
-and past those that stand for nothing. A chain of a million dropped events took 0.5 s. The time at one
-pair grows with the square of a rule's length, and of the number of its events whose translations start
-alike. With 3,000 of either, it took 0.3 s.
+they have the same behavior 0.3 s. Placing or translating the 100,000 cases took 0.7 s.
+
+To find gains, it looks past dropped events. States that lead to each other by those count as one *group*,
+and a call shares what it learns about each group. These times leave out building the migration, which took
+at most 1 s, and the memory is the whole program's. With a million states, shuffling the transitions made
+it up to three times as slow.
+
+| What's dropped | Call | Time | Memory |
+|-|-|-|-|
+| A menu of 3,616 screens, over 50,625 events | `has_same_behavior`, or all gains with one event added | 0.02 s | 35 MB |
+| A checklist of 13 items, with one event added | All 8,192 gains | 0.01 s | 30 MB |
+| A chain of a million steps | `has_same_behavior`, or 500 gains with one event added | 0.6 s | 0.8 GB |
+| Two counters, with a million states | `has_same_behavior` | 1.5 s | 0.9 GB |
+
+**Three shapes are still slow to search for gains.** Losses, mappings and placing don't pay for them.
+- **Dropped events that branch and rejoin with no way back, where each state leads to its own mix of very
+  many kept events.** Time and memory can grow with the dropped transitions times those events. With two
+  dropped counters and an event of its own in every state, 5,000 gains took 0.9 s and 0.4 GB at 300 by 300,
+  and 6 s and 2.8 GB at 600 by 600. A limit, or `has_same_behavior`, avoids that only if it can stop within
+  the first two such states, as it can there.
+- **Many rules for several events, ahead of many dropped events that have no way back,** if the new machine
+  allows something else partway through each rule. Each takes its own pass over those dropped events. With
+  1,000 such rules ahead of 100,000 steps, their gains took 6 s and 90 MB. If several states have each
+  rule's event, memory can grow with that product too, by about 100 bytes a step.
+- **Very long rules, or many that start alike in one group,** again if the new machine allows something else
+  partway through. Time grows with the square of either number. In the menu, with each event standing for
+  "begin", itself and "sign", and a veto allowed before signing, all 50,625 gains took 2 minutes and 60 MB,
+  and the first 500 took 1 s. A long rule takes memory by its square as well, even with no gain: one of
+  3,000 events took up to 1 s and 0.8 GB.
 
 Nothing is prepared for `place_by_recent`, so the other calls don't pay for it. If it's given any events, it
 makes one pass over the old machine's transitions. Then each event takes a step for each old state and pair
@@ -278,5 +303,6 @@ wrong recorded states. On machines of three states and two events, the model tri
 short enough to reach anything new.
 
 The model has rules too: good and bad ones, general or for a state, that stand for up to three events.
-It finds gains by trying every run of up to four new events against their definition.
+It finds gains by trying every run of up to four new events against their definition. In one test, half of
+the events are dropped.
 It places a case by recent events by replaying them after each history that it has, with and without rules.
