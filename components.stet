@@ -29,14 +29,9 @@ pub fn Components.new(edges: [List<Size>], roots: [Size], take weights: List<Siz
     weights,
   }
 
-  for root in roots {
-    invariant search.is_valid(edges) and search.open.is_empty()
-
-    search.start_from(edges, root)
-  }
+  for root in roots { search.start_from(edges, root) }
 
   for node in 0..edges.size {
-    invariant search.is_valid(edges) and search.open.is_empty()
     invariant every earlier in 0..node { search.marks[earlier] is not :unseen }
 
     search.start_from(edges, node)
@@ -74,6 +69,8 @@ fn Search.start_from(edit self, edges: [List<Size>], root: Size) {
   if @marks[root] is :unseen { @enter(edges, root) }
   while @groups.last() is some(first) {
     decreases (@unseen_count(), @pending.size + @groups.size)
+
+    // Each of the three moves keeps the search valid, and forgets no node.
     invariant @is_valid(edges) and @marks[root] is not :unseen and @has_seen_all(old @marks)
 
     if @pending.last() is some(edge) and edge.at >= first {
@@ -135,7 +132,6 @@ fn Search.close_group(edit self, edges: [List<Size>]) {
   first = @groups.pop() else panic("a group is open")
   leader = @open[first..].max_by(node => @weights[node]) else panic("a group has a node")
   for at in first..@open.size {
-    invariant @unseen_count() == (old self).unseen_count()
     invariant every node, mark in old @marks {
       if mark is :open(i) and first <= i < at {
         @marks[node] is :closed
@@ -270,7 +266,6 @@ proof fn paths_join(edges: [List<Size>], a: Size, b: Size, c: Size) {
     }
   } by {
     steps_add_up(edges, a, b, c, first.count, second.count)
-    prove leads_within(edges, a, c, Steps { count: first.count + second.count }.count)
   }
 }
 
@@ -288,9 +283,7 @@ proof fn steps_add_up(edges: [List<Size>], a: Size, b: Size, c: Size, first: Int
 proof fn edges_are_paths(edges: [List<Size>], node: Size) {
   require node < edges.size
 
-  claim leads_to(edges, node, node) by {
-    prove leads_within(edges, node, node, Steps { count: 0 }.count)
-  }
+  claim leads_to(edges, node, node)
 
   claim every to in edges[node] { leads_to(edges, node, to) } by {
     prove leads_within(edges, node, to, Steps { count: 1 }.count)

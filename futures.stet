@@ -31,12 +31,9 @@ fn Comparison.outlook(self, from: Progress, question: Question) -> Outlook {
     skip_is_an_advance(self, from, next, question)
   }
 
-  spec skipped_to = outlook.nexts
   if question.lead_in.get(from.done) is some(event) {
     alike = @openers_of(from.old_id, event)
     for at, opener in alike {
-      invariant outlook.from == from and @is_sound(outlook, question)
-      invariant skipped_to.is_prefix_of(outlook.nexts)
       invariant every earlier in alike[..at] { @takes_in(outlook, earlier, question) }
 
       @follow(opener, question, edit outlook)
@@ -48,7 +45,6 @@ fn Comparison.outlook(self, from: Progress, question: Question) -> Outlook {
     }
   }
 
-  prove @is_sound(outlook, question)
   prove every opener: Opener {
     if @is_in_group(opener, from.old_id) { @takes_in(outlook, opener, question) }
   } by {

@@ -29,7 +29,6 @@ proof fn beginning_carries_back(
       }
     } by {
       longer = Future { events: [event] + future.events }
-      prove longer.events[1..] == future.events
       prove comparison.begins(names[from], longer.events, run)
     }
   }
@@ -288,19 +287,13 @@ proof fn future_is_explained(
 
   claim comparison.explains(outlook, question, position)
 
-  prove events.size > 0 and old_machine.moves[old_id].has(events[0])
   if old_machine.moves[old_id].position(events[0]) is some(own) {
     opener = Opener { from: old_id, position: own }
     meaning = opener.meaning(old_machine, comparison.rulebook)
     to = opener.target(old_machine)
     prove comparison.takes_in(outlook, opener, question)
-    if meaning.size > rest.size {
-      prove (rest + [last]).is_prefix_of(meaning)
-      prove rest.is_prefix_of(meaning) and meaning[rest.size] == last
-    } else {
+    if meaning.size <= rest.size {
       left = question.lead_in[outlook.from.done + meaning.size..] + [last]
-      prove meaning.is_prefix_of(rest)
-      prove left == (rest + [last])[meaning.size..]
       prove comparison.begins(old_machine.names[to], Future { events: events[1..] }.events, left)
       leader_begins_alike(comparison, to, left)
       if meaning.size == 0 and comparison.openers.leader(to) == outlook.from.old_id {

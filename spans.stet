@@ -27,7 +27,6 @@ pub fn Spans.union(numbers: [Size], sets: [Spans]) -> Spans {
   parts.sort_by_int(part => part.start)
   var spans = List<Span>()
   for at, part in parts {
-    invariant are_in_order(spans)
     invariant every number: Size { is_covered(spans, number) == is_covered(parts[..at], number) }
     invariant every span in spans {
       every i in at..parts.size { span.start <= parts[i].start }
@@ -67,13 +66,7 @@ fn add_range(edit numbers: List<Size>, start: Size, end: Size) {
     numbers.has(number) == ((old numbers).has(number) or start <= number < end)
   }
 
-  for next in start..end {
-    invariant every number: Size {
-      numbers.has(number) == ((old numbers).has(number) or start <= number < next)
-    }
-
-    numbers.push(next)
-  }
+  for next in start..end { numbers.push(next) }
 }
 
 pub spec fn Spans.has(self, number: Int) -> Bool { is_covered(@spans, number) }

@@ -210,10 +210,6 @@ fn Comparison.doubtful_lead_ins(self, old_id: StateId, new_id: StateId) -> List<
       }
     }
 
-    prove every run: List<Text> {
-      if run.size > 0 and run[..run.size - 1] == lead_in { run == lead_in + [run[run.size - 1]] }
-    }
-
     reached = @new_machine.follow(new_id, lead_in) else continue
     if @new_machine.moves[reached].any((event, _) => not followers.has(event)) {
       doubtful.push(lead_in)

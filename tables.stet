@@ -30,7 +30,19 @@ fn Comparison.look_up(self, edit table: Table, start: Progress, question: Questi
 
   if table.answer(start, question.lead_in) is none { @fill(edit table, start, question) }
   answer = table.answer(start, question.lead_in) else panic("the table has been filled")
-  var positions = answer.gaps(table.met.size).map(number => table.met.key_at(number)) + table.unmet
+  prove @is_right_answer(
+    answer,
+    table.met,
+    start.old_id,
+    question.lead_in[start.done..],
+    question.exits,
+  )
+  missed = answer.gaps(table.met.size).map(number => table.met.key_at(number))
+  prove every position: Size {
+    missed.has(position) == (table.met.has(position) and not holds(answer, table.met, position))
+  }
+
+  var positions = missed + table.unmet
   prove @are_unexpected(positions, start, question)
   positions.sort()
   positions
@@ -145,11 +157,6 @@ fn number_all(edit met: Set<Size>, positions: [Size]) -> List<Size> {
 
   var numbers = List<Size>()
   for at, position in positions {
-    invariant (old met).keys().is_prefix_of(met.keys())
-    invariant every other: Size {
-      met.has(other) == ((old met).has(other) or positions[..at].has(other))
-    }
-
     invariant numbers.size == at
       and every i, number in numbers { met.position(positions[i]) == number }
 
@@ -228,7 +235,4 @@ proof fn order_keeps_closure(
   require is_permutation(after, before), comparison.are_closed(before, table, question)
 
   claim comparison.are_closed(after, table, question)
-
-  prove every outlook in after { before.has(outlook) }
-  prove every outlook in before { after.has(outlook) }
 }
