@@ -204,10 +204,11 @@ it up to three times as slow.
   dropped counters and an event of its own in every state, 5,000 gains took 0.9 s and 0.4 GB at 300 by 300,
   and 6 s and 2.8 GB at 600 by 600. A limit, or `has_same_behavior`, avoids that only if it can stop within
   the first two such states, as it can there.
-- **Many rules for several events, ahead of many dropped events that have no way back,** if the new machine
-  allows something else partway through each rule. Each takes its own pass over those dropped events. With
-  1,000 such rules ahead of 100,000 steps, their gains took 6 s and 90 MB. If several states have each
-  rule's event, memory can grow with that product too, by about 100 bytes a step.
+- **Many rules for several events, used at both ends of a long stretch of dropped events with no way back,**
+  if the new machine allows something else partway through each. Using them in other parts of the machine
+  can do the same. Each rule then takes its own pass over the stretch. With 500 rules and 100,000 steps,
+  500 gains took 4 s and 100 MB. If several states before the stretch have those events, memory grows with
+  that product too: with two such states and 250 rules, it took 12 s and 3.3 GB.
 - **Very long rules, or many that start alike in one group,** again if the new machine allows something else
   partway through. Time grows with the square of either number. In the menu, with each event standing for
   "begin", itself and "sign", and a veto allowed before signing, all 50,625 gains took 2 minutes and 60 MB,

@@ -23,6 +23,12 @@ fn Comparison.outlook(self, from: Progress, question: Question) -> Outlook {
   claim result.from == from and @is_right_outlook(result, question)
 
   var outlook = Outlook { from }
+  if question.lead_in.get(from.done) is some(first)
+      and not @openers.may_lead_to(from.old_id, first) {
+    proof nothing_is_expected_too_low(self, from, question)
+    return outlook
+  }
+
   if @openers.group(from.old_id) is some(group) {
     outlook.nexts = group.skips_to.map(old_id => Progress { old_id, done: from.done })
   }

@@ -237,6 +237,53 @@ proof fn unlisted_state_has_no_rule(comparison: Comparison, old_id: StateId) {
   }
 }
 
+proof fn nothing_is_expected_too_low(comparison: Comparison, from: Progress, question: Question) {
+  require from.old_id < comparison.old_machine.names.size, from.done < question.lead_in.size
+  require question.lead_in[from.done].size <= Size.max_items()
+  require not comparison.openers.may_lead_to(from.old_id, question.lead_in[from.done])
+
+  claim every position: Size { not comparison.expects_at(from, question, position) }
+
+  prove every position in 0..question.exits.size {
+    every future: Future {
+      not comparison.begins(
+        comparison.old_machine.names[from.old_id],
+        future.events,
+        question.lead_in[from.done..] + [question.exits.key_at(position)],
+      )
+    }
+  } by {
+    run = question.lead_in[from.done..] + [question.exits.key_at(position)]
+    nothing_begins_too_low(comparison, from.old_id, future.events, question.lead_in[from.done], run)
+  }
+}
+
+proof fn nothing_begins_too_low(
+  comparison: Comparison,
+  old_id: StateId,
+  events: [Text],
+  first: Text,
+  run: [Text],
+) {
+  spec old_machine = comparison.old_machine
+
+  require old_id < old_machine.names.size, run.first() == first, first.size <= Size.max_items()
+  require not comparison.openers.may_lead_to(old_id, first)
+  decreases events.size
+
+  claim not comparison.begins(old_machine.names[old_id], events, run)
+
+  if comparison.begins(old_machine.names[old_id], events, run)
+      and old_machine.moves[old_id].position(events[0]) is some(position) {
+    opener = Opener { from: old_id, position }
+    to = opener.target(old_machine)
+    prove opener.meaning(old_machine, comparison.rulebook).size == 0
+    prove has_skip(old_machine, comparison.rulebook, old_id, to)
+    prove comparison.openers.rank(to) <= comparison.openers.rank(old_id)
+    nothing_begins_too_low(comparison, to, events[1..], first, run)
+  }
+}
+
 // An outlook that takes in all of its group's transitions misses nothing.
 proof fn outlook_is_complete(comparison: Comparison, outlook: Outlook, question: Question) {
   require comparison.takes_in_all(outlook, question)

@@ -12,6 +12,8 @@ pub type Openers {
   components: Components,
   // By leader. A state in which no rule applies is a group of its own, and isn't listed.
   groups: List<Group?>,
+  // For some new events, the lowest rank of a group that has a transition which opens with it.
+  lowest_ranks: Map<Text, Size> = Map(),
   // For each state, where its skips lead. It's empty if no event is dropped.
   pub readonly skips: ProofOnly<List<List<StateId>>>,
 }
@@ -52,7 +54,13 @@ pub fn Openers.new(old_machine: Machine, rulebook: Rulebook, visits: [Visit]) ->
   }
 
   groups = find_groups(old_machine, rulebook, found)
-  Openers { components: found, groups, skips: proof_only(skips) }
+  lowest_ranks = if skips.is_empty() {
+    Map<Text, Size>()
+  } else {
+    find_lowest_ranks(old_machine, rulebook, found)
+  }
+
+  Openers { components: found, groups, lowest_ranks, skips: proof_only(skips) }
 }
 
 pub fn Openers.leader(self, old_id: StateId) -> StateId { @components.leader(old_id) }
@@ -60,6 +68,45 @@ pub fn Openers.leader(self, old_id: StateId) -> StateId { @components.leader(old
 pub fn Openers.rank(self, old_id: StateId) -> Size { @components.rank(old_id) }
 
 pub fn Openers.group(self, leader: StateId) -> read Group? { try try @groups.get(leader) }
+
+// Skips never go up in rank, so if this is false, none leads to a transition that opens that way.
+pub fn Openers.may_lead_to(self, old_id: StateId, first: Str) -> Bool {
+  @rank(old_id) >= (@lowest_ranks.get(first) else return true)
+}
+
+fn find_lowest_ranks(
+  old_machine: Machine,
+  rulebook: Rulebook,
+  found: Components,
+) -> Map<Text, Size> {
+  claim every opener: Opener { is_ranked(opener, result, old_machine, rulebook, found) }
+
+  var ranks =
+    Map.of(rulebook.leading_events().into_list(), event => (event, Size(old_machine.names.size)))
+  if ranks.is_empty() { return ranks }
+  for from, exits in old_machine.moves {
+    invariant every done: Opener {
+      done.from >= from or is_ranked(done, ranks, old_machine, rulebook, found)
+    }
+
+    for position in 0..exits.size {
+      invariant every done: Opener {
+        if done.from < from or (done.from == from and done.position < position) {
+          is_ranked(done, ranks, old_machine, rulebook, found)
+        }
+      }
+
+      first = first_event(rulebook, old_machine.names[from], exits.key_at(position)) else continue
+      if edit ranks.get(first) is some(lowest) { lowest = min(lowest, found.rank(from)) }
+    }
+  }
+
+  ranks
+}
+
+fn first_event(rulebook: Rulebook, state: Str, event: Str) -> Str? {
+  try (rulebook.rule_for(state, event) else return event).first()
+}
 
 fn find_skips(old_machine: Machine, rulebook: Rulebook) -> List<List<StateId>> {
   claim lists_skips(result, old_machine, rulebook) and is_graph(result)
@@ -137,6 +184,9 @@ pub spec fn Openers.cover(self, old_machine: Machine, rulebook: Rulebook) -> Boo
 
   are_sound(@groups, old_machine, rulebook, @components)
     and (every opener: Opener { @list(opener, old_machine, rulebook) })
+    and (every opener: Opener {
+      is_ranked(opener, @lowest_ranks, old_machine, rulebook, @components)
+    })
     and @are_grouped_rightly(old_machine, rulebook)
 }
 
@@ -223,6 +273,19 @@ spec fn is_listed(
 
   next = found.leader(opener.target(old_machine))
   next == leader or group.skips_to.has(next)
+}
+
+spec fn is_ranked(
+  opener: Opener,
+  lowest_ranks: Map<Text, Size>,
+  old_machine: Machine,
+  rulebook: Rulebook,
+  found: Components,
+) -> Bool {
+  if not opener.is_in(old_machine) { return true }
+  first = opener.meaning(old_machine, rulebook).first() else return true
+  lowest = lowest_ranks.get(first) else return true
+  found.rank(opener.from) >= lowest
 }
 
 pub spec fn Opener.is_in(self, old_machine: Machine) -> Bool {

@@ -53,6 +53,18 @@ pub fn Rulebook.drops_events(self) -> Bool {
   @meanings.any((_, by_state) => by_state.any((_, meaning) => meaning.is_empty()))
 }
 
+// The new events that some rule has before its last.
+pub fn Rulebook.leading_events(self) -> Set<Text> {
+  var events = Set<Text>()
+  for _, by_state in @meanings {
+    for _, meaning in by_state {
+      if meaning.size > 1 { events.extend(meaning[..meaning.size - 1]) }
+    }
+  }
+
+  events
+}
+
 // Checks the rules against the machines. Repeating a rule is harmless.
 pub fn Rulebook.new(old_machine: Machine, new_machine: Machine, rules: [Rule]) -> Rulebook
     fails BadRule {

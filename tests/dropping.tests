@@ -76,7 +76,7 @@ test "a dropped menu is cheap when a step is inserted on each side of its events
 
 // Each of the first pair's 20,000 gains takes a search down the whole chain.
 test "a limit stops the search partway through one pair's gains" {
-  files = List.filled_by(20_000, i => Transition("s0", "file{i}", "done"))
+  files = List.filled_by(40_000, i => Transition("s{i % 2 * 50_000}", "file{i / 2}", "done"))
   migration = flattened(files + skips(50_000)).with_veto().migration()
   expect not migration.has_same_behavior()
   expect gains(migration, limit: 2) == ["file0 veto", "file1 veto"]
@@ -100,4 +100,11 @@ test "many states that skip to one wide state don't each look through its events
   revision = flattened(entries + entries.map(t => Transition(t.to, "skip", "hub")) + pays)
   before = revision.before + List.filled_by(200_000, i => Transition("hub", "note{i}", "noted{i}"))
   expect gains(Revision { ..revision, before }.migration()) == []
+}
+
+// Going down the chain for each rule would take hundreds of millions of steps.
+test "a rule for several events isn't looked for past the last state that has it" {
+  files = List.filled_by(9_000, i => Transition("s{i % 3}", "file{i / 3}", "done"))
+  found = gains(flattened(files + skips(50_000)).with_veto().migration(), limit: 6_000)
+  expect found.size == 6_000 and found[5_999] == "skip file2999 veto"
 }
