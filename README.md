@@ -188,7 +188,7 @@ they have the same behavior 0.3 s. Placing or translating the 100,000 cases took
 
 To find gains, it looks past dropped events. States that lead to each other by those count as one *group*,
 and a call shares what it learns about each group. These times leave out building the migration, which took
-at most 1 s, and the memory is the whole program's. With a million states, shuffling the transitions made
+up to about 1 s, and the memory is the whole program's. With a million states, shuffling the transitions made
 it up to three times as slow.
 
 | What's dropped | Call | Time | Memory |
@@ -196,7 +196,7 @@ it up to three times as slow.
 | A menu of 3,616 screens, over 50,625 events | `has_same_behavior`, or all gains with one event added | 0.02 s | 35 MB |
 | A checklist of 13 items, with one event added | All 8,192 gains | 0.01 s | 30 MB |
 | A chain of a million steps | `has_same_behavior`, or 500 gains with one event added | 0.6 s | 0.8 GB |
-| Two counters, with a million states | `has_same_behavior` | 1.5 s | 0.9 GB |
+| Two counters, with a million states | `has_same_behavior` | 1.5 s | 1 GB |
 
 **Three shapes are still slow to search for gains.** Losses, mappings and placing don't pay for them.
 - **Dropped events that branch and rejoin with no way back, where each state leads to its own mix of very
