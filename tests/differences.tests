@@ -1,4 +1,4 @@
-import migrate { Difference, Migration }
+import migrate { Difference, Machine, Migration, Transition }
 import ./samples { approvals, events, machine_of }
 
 test "what only the old machine allows is reported, with where it happens" {
@@ -56,4 +56,34 @@ test "adding or removing an event is a change, though the names stay" {
   more = machine_of("a go b, b go c")
   expect not Migration(less, more).has_same_behavior()
   expect not Migration(more, less).has_same_behavior()
+}
+
+test "swapping two endings is a change only once one of them allows something" {
+  before = "review approve approved, review reject rejected"
+  after = "review approve rejected, review reject approved"
+  bare = Migration(machine_of(before), machine_of(after))
+  expect bare.has_same_behavior() and bare.mapping("approved") == :one("rejected")
+
+  pay = ", approved pay paid"
+  paying = Migration(machine_of(before + pay), machine_of(after + pay))
+  expect paying.differences(:old_machine).map(loss => loss.events) == [events("approve pay")]
+  expect paying.differences(:new_machine).map(gain => gain.events) == [events("reject pay")]
+}
+
+test "a wrong start that a transition leaves hides the differences before it" {
+  approve = Transition("review", "approve", "paid")
+  migration = Migration(
+    Machine("review", [Transition("draft", "submit", "review"), approve]),
+    Machine("review", [Transition("draft", "send", "review"), approve]),
+  )
+
+  expect migration.has_same_behavior() and migration.mapping("draft") == :unreachable
+}
+
+test "a new machine with no transitions loses the first event, and matches only the start" {
+  migration = Migration(machine_of("draft submit review"), Machine("open", []))
+  expect migration.differences(:old_machine)
+    == [Difference { events: ["submit"], old_state: "draft", new_state: "open" }]
+  expect migration.differences(:new_machine) == []
+  expect migration.mapping("draft") == :one("open") and migration.mapping("review") == :no_match
 }

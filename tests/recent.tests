@@ -96,3 +96,27 @@ test "a rule for one state applies just where the event could have left that sta
   expect migration.place_by_recent(events("y go"), "d") == :placed("q")
   expect migration.place_by_recent(["go"], "d") == :undecided(["p", "q"])
 }
+
+test "a trimmed history misleads `place`, but is undecided as recent events" {
+  migration = Migration(
+    machine_of("draft submit review, review return draft"),
+    machine_of(
+      "open submit manager, manager return redo, redo submit director, director return redo"
+    ),
+  )
+
+  expect migration.place(events("submit return submit"), "review") == :placed("director")
+  expect migration.place(["submit"], "review") == :placed("manager")
+  expect migration.place_by_recent(["submit"], "review") == :undecided(["manager", "director"])
+}
+
+test "a case that's undecided between two states may yet be refused" {
+  migration = Migration(
+    machine_of("draft small review, draft large review, draft gift review"),
+    machine_of("open small manager, open large director"),
+  )
+
+  expect migration.mapping("review") == :depends_on_history(["manager", "director", none])
+  expect migration.place_by_recent([], "review") == :undecided(["manager", "director"])
+  expect migration.place_by_recent(["gift"], "review") == :cannot_move
+}

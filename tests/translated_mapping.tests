@@ -64,6 +64,17 @@ test "dropping a hold lifts it with no change in behavior, and giving it no rule
   expect kept.place(events("submit freeze release")) is :refused(_)
 }
 
+test "a hold is kept if its events stand for ones that hold a case in the new machine" {
+  migration = TranslatedMigration(
+    machine_of("review approve paid, review freeze frozen, frozen release review"),
+    machine_of("manager approve done, manager hold held, held resume manager"),
+    rules_of("freeze: hold, release: resume"),
+  )
+
+  expect migration.has_same_behavior() and migration.mapping("frozen") == :one("held")
+  expect migration.place(events("freeze release")) == :placed("manager")
+}
+
 test "an example is shortest in old events, however many new ones they stand for" {
   migration = TranslatedMigration(
     machine_of("a skip b, b skip c, a jump c"),

@@ -1,5 +1,7 @@
-import migrate { Refusal, TranslatedMigration, TranslatedRefusal }
-import ./samples { dropped_triage, events, inserted_legal, renamed_submit, swapped }
+import migrate { ImpossibleRecord, Refusal, TranslatedMigration, TranslatedRefusal }
+import ./samples {
+  dropped_triage, events, inserted_legal, machine_of, renamed_submit, rules_of, swapped,
+}
 
 fn check(migration: TranslatedMigration, history: Str, translation: Str, state: Str) {
   expect migration.translate(events(history)) == events(translation)
@@ -64,4 +66,40 @@ test "a refusal names the new event if that's another" {
   expect "{refusal}" == `"pay" (event 3) needs "clear", which isn't allowed in "legal"`
   expect "{TranslatedRefusal { ..refusal, new_event: "pay" }}"
     == `"pay" (event 3) isn't allowed in "legal"`
+}
+
+// One process is revised twice in a row.
+fn first_revision() -> TranslatedMigration {
+  TranslatedMigration(
+    machine_of("draft submit triage, triage accept review, review approve paid"),
+    machine_of("open send manager, manager approve done"),
+    rules_of("submit: send, accept:"),
+  )
+}
+
+fn second_revision() -> TranslatedMigration {
+  TranslatedMigration(
+    first_revision().new_machine,
+    machine_of("new file legal, legal sign boss, boss approve end"),
+    rules_of("send: file sign"),
+  )
+}
+
+test "a stored translation is the case's history at the next revision" {
+  check(first_revision(), "submit accept", "send", "manager")
+  check(second_revision(), "send", "file sign", "boss")
+}
+
+test "a case that's placed by recent events has no translation to store" {
+  first = first_revision()
+  refusal = Refusal { at: 0, state: "draft", event: "accept" }
+  expect first.place_by_recent(["accept"], "review") == :placed("manager")
+  expect first.translate(["accept"]) fails :impossible_history(refusal)
+
+  second = second_revision()
+  expect second.place_by_recent(["accept"], "manager") fails ImpossibleRecord {
+    old_state: "manager",
+  }
+
+  expect second.place_by_recent([], "manager") == :placed("boss")
 }
