@@ -17,14 +17,14 @@ import ./rules {
 }
 import ./spans { Spans }
 
-part changes
+part differences/listing
 part comparison
 part departures
-part differences
+part differences/without_rules
 part futures
 part futures_lemmas
 part recent
-part steps
+part differences/one_pair
 part tables
 part translated
 

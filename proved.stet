@@ -1,6 +1,6 @@
 // This file is only here for its proofs. The package's users can't import it.
 import ./machine { has_conflict, is_dead_end }
-import ./migrate { Difference, Machine, Migration, Transition, Version, stands_for }
+import ./migrate { Difference, Machine, Migration, Transition, Version, represents }
 
 // Moving a whole state's cases never puts one where its own history wouldn't, and giving up on a
 // state never abandons a case that could have moved.
@@ -25,11 +25,11 @@ pub proof fn history_is_enough(migration: Migration, history: [Text], state: Tex
   claim migration.place(history) == migration.place(history, state)
 }
 
-// Unless a limit is given, no place where the machines part ways is left out.
+// Unless a limit is given, no difference is left out.
 pub proof fn nothing_is_left_out(migration: Migration, allowed_by: Version, other: Difference) {
   require migration.is_real(allowed_by, other)
 
-  claim any listed in migration.differences(allowed_by) { stands_for(listed, other) }
+  claim any listed in migration.differences(allowed_by) { represents(listed, other) }
 }
 
 // Renaming states alone is never reported as a change in behavior, and every state that can hold a

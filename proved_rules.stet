@@ -42,9 +42,9 @@ pub proof fn nothing_is_left_out(
   allowed_by: Version,
   other: TranslatedDifference,
 ) {
-  require migration.comparison().is_change(allowed_by, other)
+  require migration.comparison().is_difference(allowed_by, other)
 
-  claim any listed in migration.differences(allowed_by) { listed.stands_for(other) }
+  claim any listed in migration.differences(allowed_by) { listed.represents(other) }
 }
 
 // Whatever counts as a loss, no case is stranded if none is shown.
@@ -55,7 +55,7 @@ pub proof fn no_loss_strands_no_case(migration: TranslatedMigration, history: [T
 
   if migration.comparison().outcome(history) is none {
     prove migration.comparison()
-      .is_change(:old_machine, loss_within(migration.comparison(), history))
+      .is_difference(:old_machine, loss_within(migration.comparison(), history))
   }
 }
 
@@ -64,7 +64,7 @@ spec fn loss_within(comparison: Comparison, history: List<Text>) -> TranslatedDi
   require comparison.old_machine.allows(history), comparison.outcome(history) is none
   decreases history.size
 
-  claim comparison.is_change(:old_machine, result)
+  claim comparison.is_difference(:old_machine, result)
 
   earlier = history[..history.size - 1]
   step = history[history.size - 1..]
@@ -95,7 +95,7 @@ proof fn run_is_begun(comparison: Comparison, run: List<Text>) {
 
   spec start = comparison.old_machine.start()
   spec has_no_gain = every gain: TranslatedDifference {
-    not comparison.is_change(:new_machine, gain)
+    not comparison.is_difference(:new_machine, gain)
   }
 
   claim if has_no_gain { comparison.could_begin(start, run) }
@@ -158,10 +158,10 @@ pub fn compare_with_renamed_events(
     replays_alike(comparison, names, history)
   }
 
-  prove every allowed_by: Version, change: TranslatedDifference {
-    not comparison.is_change(allowed_by, change)
+  prove every allowed_by: Version, difference: TranslatedDifference {
+    not comparison.is_difference(allowed_by, difference)
   } by {
-    nothing_changes(comparison, names, allowed_by, change)
+    nothing_differs(comparison, names, allowed_by, difference)
   }
 
   migration
@@ -299,25 +299,29 @@ proof fn replays_alike(comparison: Comparison, names: Names, history: [Text]) {
   }
 }
 
-proof fn nothing_changes(
+proof fn nothing_differs(
   comparison: Comparison,
   names: Names,
   allowed_by: Version,
-  change: TranslatedDifference,
+  difference: TranslatedDifference,
 ) {
   require names.are_followed_by(comparison)
 
-  claim not comparison.is_change(allowed_by, change)
+  claim not comparison.is_difference(allowed_by, difference)
 
-  replays_alike(comparison, names, change.history)
-  if comparison.is_change(:new_machine, change) {
+  replays_alike(comparison, names, difference.history)
+  if comparison.is_difference(:new_machine, difference) {
     prove every event: Text {
-      if comparison.old_machine.next(change.old_state, event) is not none
-          and names.events.get(event) == change.step[0] {
-        comparison.could_begin(change.old_state, change.step)
+      if comparison.old_machine.next(difference.old_state, event) is not none
+          and names.events.get(event) == difference.step[0] {
+        comparison.could_begin(difference.old_state, difference.step)
       }
     } by {
-      prove comparison.begins(change.old_state, Future { events: [event] }.events, change.step)
+      prove comparison.begins(
+        difference.old_state,
+        Future { events: [event] }.events,
+        difference.step,
+      )
     }
   }
 }

@@ -48,20 +48,20 @@ pub fn TranslatedMigration.differences(
   allowed_by: Version,
   limit: Size? = none,
 ) -> List<TranslatedDifference> {
-  claim every change in result { @comparison().is_change(allowed_by, change) }
+  claim every difference in result { @comparison().is_difference(allowed_by, difference) }
   claim are_listed_in_order(result)
   claim if limit is some(most) { result.size <= most }
   claim every other: TranslatedDifference {
-    if @comparison().is_change(allowed_by, other) { accounts_for(result, limit, other) }
+    if @comparison().is_difference(allowed_by, other) { accounts_for(result, limit, other) }
   }
 
-  @comparison().changes(allowed_by, limit)
+  @comparison().differences(allowed_by, limit)
 }
 
 // Whether there's no loss and no gain.
 pub fn TranslatedMigration.has_same_behavior(self) -> Bool {
-  claim result == every allowed_by: Version, change: TranslatedDifference {
-    not @comparison().is_change(allowed_by, change)
+  claim result == every allowed_by: Version, difference: TranslatedDifference {
+    not @comparison().is_difference(allowed_by, difference)
   }
 
   @differences(:old_machine, limit: 1).is_empty()

@@ -1,4 +1,5 @@
-// Finds the sequences of events that one machine allows and the other refuses.
+// A Migration's differences. With no rules, each step is one event and both machines name events
+// alike, so a history and its step are given as one sequence.
 
 part of migrate
 
@@ -9,7 +10,7 @@ pub type Version = old_machine | new_machine
 pub data Difference { events: List<Text>, old_state: Text, new_state: Text }
 
 // Lists the sequences that one machine allows and the other refuses, shortest first. There's one
-// for each old state, new state and event at which they part ways. A `limit` keeps just the first
+// for each old state, new state and event at which they differ. A `limit` keeps just the first
 // few.
 pub fn Migration.differences(self, allowed_by: Version, limit: Size? = none) -> List<Difference> {
   claim every difference in result { @is_real(allowed_by, difference) }
@@ -24,10 +25,10 @@ pub fn Migration.differences(self, allowed_by: Version, limit: Size? = none) -> 
 
   claim if limit is some(most) { result.size <= most }
 
-  // Wherever the machines part ways, the list has a way there that's no longer, unless it's full.
+  // Wherever the machines differ, the list has a way there that's no longer, unless it's full.
   claim every other: Difference {
     if @is_real(allowed_by, other) {
-      (any listed in result { stands_for(listed, other) })
+      (any listed in result { represents(listed, other) })
         or (limit == result.size
           and every listed in result { listed.events.size <= other.events.size })
     }
@@ -44,14 +45,14 @@ pub fn Migration.differences(self, allowed_by: Version, limit: Size? = none) -> 
     }
   }
 
-  changes = @comparison().changes(allowed_by, limit)
+  listing = @comparison().differences(allowed_by, limit)
   var found = List<Difference>()
-  found.reserve(changes.size)
-  spec all = changes
-  for at, change in take changes {
+  found.reserve(listing.size)
+  spec all = listing
+  for at, translated in take listing {
     invariant found.size == at and every i in 0..at { is_same_as(found[i], all[i]) }
 
-    TranslatedDifference { history, step, old_state, new_state } = take change
+    TranslatedDifference { history, step, old_state, new_state } = take translated
     found.push(Difference { events: history + step, old_state, new_state })
   }
 
@@ -63,23 +64,23 @@ pub fn Migration.differences(self, allowed_by: Version, limit: Size? = none) -> 
 
   prove every other: Difference {
     if @is_real(allowed_by, other) {
-      (any listed in found { stands_for(listed, other) })
+      (any listed in found { represents(listed, other) })
         or (limit == found.size
           and every listed in found { listed.events.size <= other.events.size })
     }
   } by {
     size = other.events.size - 1
-    change = TranslatedDifference {
+    translated = TranslatedDifference {
       history: other.events[..size],
       step: other.events[size..],
       old_state: other.old_state,
       new_state: other.new_state,
     }
 
-    changes_without_rules(self, allowed_by, other, change)
-    prove accounts_for(all, limit, change)
-    if all.find_where(listed => listed.stands_for(change)) is some(at) {
-      prove stands_for(found[at], other)
+    both_forms_agree(self, allowed_by, other, translated)
+    prove accounts_for(all, limit, translated)
+    if all.find_where(listed => listed.represents(translated)) is some(at) {
+      prove represents(found[at], other)
     }
   }
 
@@ -109,39 +110,42 @@ pub spec fn Migration.is_real(self, allowed_by: Version, difference: Difference)
     and @leads_to(events[..events.size - 1], difference.old_state, difference.new_state)
 }
 
-// The two part ways at the same place, and the listed one is no longer.
-pub spec fn stands_for(listed: Difference, other: Difference) -> Bool {
+// The two are at the same place, and the listed one is no longer.
+pub spec fn represents(listed: Difference, other: Difference) -> Bool {
   at_same_place(listed, other) and listed.events.size <= other.events.size
 }
+
+// Another name for `represents`, kept only because an importing program's claims may use it.
+pub spec fn stands_for(listed: Difference, other: Difference) -> Bool { represents(listed, other) }
 
 pub spec fn at_same_place(a: Difference, b: Difference) -> Bool {
   a.old_state == b.old_state and a.new_state == b.new_state and a.events.last() == b.events.last()
 }
 
-spec fn is_same_as(difference: Difference, change: TranslatedDifference) -> Bool {
-  difference.events == change.history + change.step
-    and difference.old_state == change.old_state
-    and difference.new_state == change.new_state
+spec fn is_same_as(difference: Difference, translated: TranslatedDifference) -> Bool {
+  difference.events == translated.history + translated.step
+    and difference.old_state == translated.old_state
+    and difference.new_state == translated.new_state
 }
 
 // With no rules, the losses and gains are just the single events that only one machine allows.
-proof fn changes_without_rules(
+proof fn both_forms_agree(
   migration: Migration,
   allowed_by: Version,
   difference: Difference,
-  change: TranslatedDifference,
+  translated: TranslatedDifference,
 ) {
-  require is_same_as(difference, change)
+  require is_same_as(difference, translated)
 
-  claim migration.comparison().is_change(allowed_by, change)
-    == (change.step.size == 1 and migration.is_real(allowed_by, difference))
+  claim migration.comparison().is_difference(allowed_by, translated)
+    == (translated.step.size == 1 and migration.is_real(allowed_by, difference))
 
-  history = change.history
-  step = change.step
-  step_is_change(migration.comparison(), allowed_by, history, step)
+  history = translated.history
+  step = translated.step
+  only_the_pair_matters(migration.comparison(), allowed_by, history, step)
   if migration.old_machine.id_after(history) is some(old_id)
       and migration.new_machine.id_after(history) is some(new_id) {
-    steps_without_rules(migration.comparison(), allowed_by, old_id, new_id, step)
+    no_rule_leaves_only_exits(migration.comparison(), allowed_by, old_id, new_id, step)
   }
 
   if step.size == 1 {

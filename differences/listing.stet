@@ -1,4 +1,8 @@
-// Lists the losses and the gains, from each pair of states in turn.
+// Lists the differences between the machines, from each pair of states in turn.
+//
+// A *difference* is a loss or a gain. It's made of a history, which both machines allow, and a
+// *step*, which only one of them allows from there. one_pair.stet finds those at one pair of
+// states, and without_rules.stet gives them the simpler form that a Migration returns.
 
 part of migrate
 
@@ -13,50 +17,50 @@ pub data TranslatedDifference {
 }
 
 // Lists the losses or the gains, shortest history first.
-fn Comparison.changes(self, allowed_by: Version, limit: Size?) -> List<TranslatedDifference> {
-  claim every change in result { @is_change(allowed_by, change) }
+fn Comparison.differences(self, allowed_by: Version, limit: Size?) -> List<TranslatedDifference> {
+  claim every difference in result { @is_difference(allowed_by, difference) }
   claim are_listed_in_order(result)
   claim if limit is some(most) { result.size <= most }
 
   // Each loss or gain is listed, by a history that's no longer, unless the list is full.
   claim every other: TranslatedDifference {
-    if @is_change(allowed_by, other) { accounts_for(result, limit, other) }
+    if @is_difference(allowed_by, other) { accounts_for(result, limit, other) }
   }
 
-  partings = @partings(allowed_by, limit)
+  briefs = @brief_differences(allowed_by, limit)
   var found = List<TranslatedDifference>()
-  spec all = partings
-  for at, parting in take partings {
+  spec all = briefs
+  for at, brief in take briefs {
     invariant found.size == at
     invariant every i in 0..at {
-      @describes(found[i], all[i]) and @is_change(allowed_by, found[i])
+      @describes(found[i], all[i]) and @is_difference(allowed_by, found[i])
     }
 
-    found.push(@describe(allowed_by, parting))
+    found.push(@describe(allowed_by, brief))
   }
 
   prove every other: TranslatedDifference {
-    if @is_change(allowed_by, other) { accounts_for(found, limit, other) }
+    if @is_difference(allowed_by, other) { accounts_for(found, limit, other) }
   } by {
-    parting = parting_of(self, allowed_by, other)
-    if all.find(parting) is some(at) and at < found.size { prove found[at].stands_for(other) }
+    brief = brief_of(self, allowed_by, other)
+    if all.find(brief) is some(at) and at < found.size { prove found[at].represents(other) }
   }
 
   found
 }
 
-// A step that only one machine allows, at the visit with this index.
-data Parting { index: Size, step: List<Text> }
+// A difference that has its visit's index in place of its history and its states.
+data BriefDifference { index: Size, step: List<Text> }
 
 // Lists them nearest first. It stops looking at the limit, since every pair of states can have one
 // for every event.
-fn Comparison.partings(self, allowed_by: Version, limit: Size?) -> List<Parting> {
+fn Comparison.brief_differences(self, allowed_by: Version, limit: Size?) -> List<BriefDifference> {
   claim if limit is some(most) { result.size <= most }
-  claim every parting in result { @parts_at(allowed_by, parting) }
-  claim every parting: Parting {
-    if @parts_at(allowed_by, parting) {
-      result.has(parting)
-        or (limit == result.size and every listed in result { listed.index <= parting.index })
+  claim every brief in result { @is_brief_difference(allowed_by, brief) }
+  claim every brief: BriefDifference {
+    if @is_brief_difference(allowed_by, brief) {
+      result.has(brief)
+        or (limit == result.size and every listed in result { listed.index <= brief.index })
     }
   }
 
@@ -66,15 +70,18 @@ fn Comparison.partings(self, allowed_by: Version, limit: Size?) -> List<Parting>
     }
   }
 
-  var found = List<Parting>(), searches = @begin_searches()
+  var found = List<BriefDifference>(), searches = @begin_searches()
   for index, visit in @exploration.visits {
-    invariant every parting in found { parting.index < index and @parts_at(allowed_by, parting) }
-    invariant every parting: Parting {
-      if parting.index < index and @parts_at(allowed_by, parting) { found.has(parting) }
+    invariant every brief in found {
+      brief.index < index and @is_brief_difference(allowed_by, brief)
+    }
+
+    invariant every brief: BriefDifference {
+      if brief.index < index and @is_brief_difference(allowed_by, brief) { found.has(brief) }
     }
 
     new_id = visit.new_id else continue
-    steps = @steps(allowed_by, visit.old_id, new_id, limit, edit searches)
+    steps = @differences_at(allowed_by, visit.old_id, new_id, limit, edit searches)
     spec before = found
     spec all = steps
     for at, step in take steps {
@@ -83,7 +90,7 @@ fn Comparison.partings(self, allowed_by: Version, limit: Size?) -> List<Parting>
         found[before.size + i].index == index and found[before.size + i].step == all[i]
       }
 
-      found.push(Parting { index, step })
+      found.push(BriefDifference { index, step })
     }
 
     if limit is some(most) and found.size >= most {
@@ -95,17 +102,21 @@ fn Comparison.partings(self, allowed_by: Version, limit: Size?) -> List<Parting>
   found
 }
 
-fn Comparison.describe(self, allowed_by: Version, take parting: Parting) -> TranslatedDifference {
-  proved require @parts_at(allowed_by, parting)
+fn Comparison.describe(
+  self,
+  allowed_by: Version,
+  take brief: BriefDifference,
+) -> TranslatedDifference {
+  proved require @is_brief_difference(allowed_by, brief)
 
-  claim @describes(result, old parting) and @is_change(allowed_by, result)
+  claim @describes(result, old brief) and @is_difference(allowed_by, result)
 
-  proof path_leads_there(@exploration, @old_machine, @new_machine, @rulebook, parting.index)
-  proof step_is_change(self, allowed_by, @exploration.path(parting.index), parting.step)
-  visit = @exploration.visits[parting.index]
+  proof path_leads_there(@exploration, @old_machine, @new_machine, @rulebook, brief.index)
+  proof only_the_pair_matters(self, allowed_by, @exploration.path(brief.index), brief.step)
+  visit = @exploration.visits[brief.index]
   TranslatedDifference {
-    history: @exploration.history(parting.index),
-    step: parting.step,
+    history: @exploration.history(brief.index),
+    step: brief.step,
     old_state: @old_machine.names[visit.old_id],
     new_state: @new_machine.name_of(visit.new_id)
       else panic("machines part ways only while both are running"),
@@ -113,16 +124,16 @@ fn Comparison.describe(self, allowed_by: Version, take parting: Parting) -> Tran
 }
 
 // What it takes to be a loss or a gain.
-internal spec fn Comparison.is_change(
+internal spec fn Comparison.is_difference(
   self,
   allowed_by: Version,
-  change: TranslatedDifference,
+  difference: TranslatedDifference,
 ) -> Bool {
-  @leads_to(change.history, change.old_state, change.new_state)
-    and @parts_by(allowed_by, change.history, change.old_state, change.step)
+  @leads_to(difference.history, difference.old_state, difference.new_state)
+    and @differs_after(allowed_by, difference.history, difference.old_state, difference.step)
 }
 
-internal spec fn Comparison.parts_by(
+internal spec fn Comparison.differs_after(
   self,
   allowed_by: Version,
   history: [Text],
@@ -140,25 +151,26 @@ internal spec fn Comparison.parts_by(
 }
 
 // Shorter histories come first, and no place is listed twice.
-internal spec fn are_listed_in_order(changes: [TranslatedDifference]) -> Bool {
-  every j in 0..changes.size {
+internal spec fn are_listed_in_order(differences: [TranslatedDifference]) -> Bool {
+  every j in 0..differences.size {
     every i in 0..j {
-      changes[i].history.size <= changes[j].history.size and not changes[i].has_place_of(changes[j])
+      differences[i].history.size <= differences[j].history.size
+        and not differences[i].has_place_of(differences[j])
     }
   }
 }
 
 internal spec fn accounts_for(
-  changes: [TranslatedDifference],
+  differences: [TranslatedDifference],
   limit: Size?,
   other: TranslatedDifference,
 ) -> Bool {
-  (any listed in changes { listed.stands_for(other) })
-    or (limit == changes.size
-      and every listed in changes { listed.history.size <= other.history.size })
+  (any listed in differences { listed.represents(other) })
+    or (limit == differences.size
+      and every listed in differences { listed.history.size <= other.history.size })
 }
 
-internal spec fn TranslatedDifference.stands_for(self, other: TranslatedDifference) -> Bool {
+internal spec fn TranslatedDifference.represents(self, other: TranslatedDifference) -> Bool {
   @has_place_of(other) and @history.size <= other.history.size
 }
 
@@ -166,21 +178,25 @@ internal spec fn TranslatedDifference.has_place_of(self, other: TranslatedDiffer
   @old_state == other.old_state and @new_state == other.new_state and @step == other.step
 }
 
-spec fn Comparison.parts_at(self, allowed_by: Version, parting: Parting) -> Bool {
-  visit = @exploration.visits.get(parting.index) else return false
-  visit.new_id is some(new_id) and @is_step(allowed_by, visit.old_id, new_id, parting.step)
+spec fn Comparison.is_brief_difference(self, allowed_by: Version, brief: BriefDifference) -> Bool {
+  visit = @exploration.visits.get(brief.index) else return false
+  visit.new_id is some(new_id) and @differs_at(allowed_by, visit.old_id, new_id, brief.step)
 }
 
-spec fn Comparison.describes(self, change: TranslatedDifference, parting: Parting) -> Bool {
-  visit = @exploration.visits.get(parting.index) else return false
-  @old_machine.name_of(visit.old_id) == change.old_state
-    and @new_machine.name_of(visit.new_id) == change.new_state
-    and change.step == parting.step
-    and change.history.size == visit.depth
+spec fn Comparison.describes(
+  self,
+  difference: TranslatedDifference,
+  brief: BriefDifference,
+) -> Bool {
+  visit = @exploration.visits.get(brief.index) else return false
+  @old_machine.name_of(visit.old_id) == difference.old_state
+    and @new_machine.name_of(visit.new_id) == difference.new_state
+    and difference.step == brief.step
+    and difference.history.size == visit.depth
 }
 
 // Whether a step is a loss or a gain depends only on the pair of states that its history leads to.
-proof fn step_is_change(
+proof fn only_the_pair_matters(
   comparison: Comparison,
   allowed_by: Version,
   history: [Text],
@@ -188,8 +204,8 @@ proof fn step_is_change(
 ) {
   claim if comparison.old_machine.id_after(history) is some(old_id)
       and comparison.new_machine.id_after(comparison.translation(history)) is some(new_id) {
-    comparison.is_step(allowed_by, old_id, new_id, step)
-      == comparison.parts_by(allowed_by, history, comparison.old_machine.names[old_id], step)
+    comparison.differs_at(allowed_by, old_id, new_id, step)
+      == comparison.differs_after(allowed_by, history, comparison.old_machine.names[old_id], step)
   }
 
   replay_continues(comparison.new_machine, comparison.translation(history), step)
@@ -204,32 +220,32 @@ proof fn step_is_change(
   }
 }
 
-// Finds the parting that a real loss or gain ends at.
-spec fn parting_of(
+// The brief form of a real difference.
+spec fn brief_of(
   comparison: Comparison,
   allowed_by: Version,
-  change: TranslatedDifference,
-) -> Parting {
-  require comparison.is_change(allowed_by, change)
+  difference: TranslatedDifference,
+) -> BriefDifference {
+  require comparison.is_difference(allowed_by, difference)
 
-  claim comparison.parts_at(allowed_by, result) and change.step == result.step
-  claim comparison.exploration.visits[result.index].depth <= change.history.size
+  claim comparison.is_brief_difference(allowed_by, result) and difference.step == result.step
+  claim comparison.exploration.visits[result.index].depth <= difference.history.size
   claim comparison.old_machine.name_of(comparison.exploration.visits[result.index].old_id)
-    == change.old_state
+    == difference.old_state
   claim comparison.new_machine.name_of(comparison.exploration.visits[result.index].new_id)
-    == change.new_state
+    == difference.new_state
 
   proof history_is_visited(
     comparison.exploration, comparison.old_machine, comparison.new_machine, comparison.rulebook,
-    change.history,
+    difference.history,
   )
 
-  proof step_is_change(comparison, allowed_by, change.history, change.step)
+  proof only_the_pair_matters(comparison, allowed_by, difference.history, difference.step)
 
-  index = comparison.exploration.landings[comparison.old_machine.ids[change.old_state]][
-    comparison.new_machine.ids[change.new_state]
+  index = comparison.exploration.landings[comparison.old_machine.ids[difference.old_state]][
+    comparison.new_machine.ids[difference.new_state]
   ]
-  Parting { index, step: change.step }
+  BriefDifference { index, step: difference.step }
 }
 
 // Gains are only looked for near each pair of states, but that's enough. If there's none, and a run
@@ -241,7 +257,10 @@ internal proof fn departure_is_a_gain(
   events: [Text],
   run: List<Text>,
 ) {
-  require every change: TranslatedDifference { not comparison.is_change(:new_machine, change) }
+  require every difference: TranslatedDifference {
+    not comparison.is_difference(:new_machine, difference)
+  }
+
   require 0 < run.size <= Size.max_items(), comparison.old_machine.state_after(history) == old_state
   require comparison.new_machine.allows(comparison.translation(history) + run)
   require comparison.begins(old_state, events, run[..run.size - 1])
@@ -260,10 +279,10 @@ internal proof fn departure_is_a_gain(
     new_id = new_machine.id_after(comparison.translation(history))
     index = comparison.exploration.landings[old_id][new_id]
     path_leads_there(comparison.exploration, old_machine, new_machine, comparison.rulebook, index)
-    step_is_change(comparison, :new_machine, history, run)
-    step_is_change(comparison, :new_machine, comparison.exploration.path(index), run)
+    only_the_pair_matters(comparison, :new_machine, history, run)
+    only_the_pair_matters(comparison, :new_machine, comparison.exploration.path(index), run)
     if new_machine.name_of(new_id) is some(new_state) {
-      prove not comparison.is_change(:new_machine, TranslatedDifference {
+      prove not comparison.is_difference(:new_machine, TranslatedDifference {
         history: comparison.exploration.path(index),
         step: run,
         old_state,

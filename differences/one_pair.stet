@@ -1,10 +1,10 @@
-// Finds the losses and the gains at one pair of states.
+// Finds the differences at one pair of states.
 
 part of migrate
 
-// Lists them in the order in which a user is shown them. A loss is one old event, and a gain is a
-// run of new ones. It may stop once it has as many as the limit.
-fn Comparison.steps(
+// Lists their steps, in the order in which a user is shown them. A loss's is one old event, and a
+// gain's is a run of new ones. It may stop once it has as many as the limit.
+fn Comparison.differences_at(
   self,
   allowed_by: Version,
   old_id: StateId,
@@ -16,24 +16,25 @@ fn Comparison.steps(
   proved require @is_right_about(searches)
 
   claim are_distinct(result) and @is_right_about(searches)
-  claim every step in result { @is_step(allowed_by, old_id, new_id, step) }
+  claim every step in result { @differs_at(allowed_by, old_id, new_id, step) }
   claim is_at_limit(result.size, limit) or every step: List<Text> {
-    if @is_step(allowed_by, old_id, new_id, step) { result.has(step) }
+    if @differs_at(allowed_by, old_id, new_id, step) { result.has(step) }
   }
 
   if @openers.group(@openers.leader(old_id)) is not none {
     return match allowed_by {
-      :old_machine => @losses(old_id, new_id)
-      :new_machine => @gains(old_id, new_id, limit, edit searches)
+      :old_machine => @losses_at(old_id, new_id)
+      :new_machine => @gains_at(old_id, new_id, limit, edit searches)
     }
   }
 
   // No rule applies in this old state, so there's nothing to translate or to search.
   proof unlisted_state_has_no_rule(self, old_id)
   prove every step: List<Text> {
-    @is_step(allowed_by, old_id, new_id, step) == @is_plain_step(allowed_by, old_id, new_id, step)
+    @differs_at(allowed_by, old_id, new_id, step)
+      == @differs_by_exit(allowed_by, old_id, new_id, step)
   } by {
-    steps_without_rules(self, allowed_by, old_id, new_id, step)
+    no_rule_leaves_only_exits(self, allowed_by, old_id, new_id, step)
   }
 
   old_exits = @old_machine.moves[old_id]
@@ -71,12 +72,12 @@ fn events_missing_from(
   steps
 }
 
-fn Comparison.losses(self, old_id: StateId, new_id: StateId) -> List<List<Text>> {
+fn Comparison.losses_at(self, old_id: StateId, new_id: StateId) -> List<List<Text>> {
   proved require old_id < @old_machine.names.size and new_id < @new_machine.names.size
 
   claim are_distinct(result)
   claim every step: List<Text> {
-    result.has(step) == @is_step(:old_machine, old_id, new_id, step)
+    result.has(step) == @differs_at(:old_machine, old_id, new_id, step)
   }
 
   old_state = @old_machine.names[old_id]
@@ -85,11 +86,11 @@ fn Comparison.losses(self, old_id: StateId, new_id: StateId) -> List<List<Text>>
   for event, _ in exits {
     invariant are_distinct(steps)
     invariant every step in steps {
-      @is_step(:old_machine, old_id, new_id, step) and not _rest.has(step[0])
+      @differs_at(:old_machine, old_id, new_id, step) and not _rest.has(step[0])
     }
 
     invariant every done, _ in exits {
-      _rest.has(done) or not @is_step(:old_machine, old_id, new_id, [done]) or steps.has([done])
+      _rest.has(done) or not @differs_at(:old_machine, old_id, new_id, [done]) or steps.has([done])
     }
 
     if @rulebook.step(@new_machine, new_id, old_state, event) is none { steps.push([event]) }
@@ -102,7 +103,7 @@ fn Comparison.losses(self, old_id: StateId, new_id: StateId) -> List<List<Text>>
   steps
 }
 
-fn Comparison.gains(
+fn Comparison.gains_at(
   self,
   old_id: StateId,
   new_id: StateId,
@@ -113,9 +114,9 @@ fn Comparison.gains(
   proved require @is_right_about(searches)
 
   claim are_distinct(result) and @is_right_about(searches)
-  claim every run in result { @is_step(:new_machine, old_id, new_id, run) }
+  claim every run in result { @differs_at(:new_machine, old_id, new_id, run) }
   claim is_at_limit(result.size, limit) or every run: List<Text> {
-    if @is_step(:new_machine, old_id, new_id, run) { result.has(run) }
+    if @differs_at(:new_machine, old_id, new_id, run) { result.has(run) }
   }
 
   var runs = Set<List<Text>>()
@@ -123,9 +124,9 @@ fn Comparison.gains(
   lead_ins.sort_by(lead_in => (lead_in.size, @new_machine.ranks(new_id, lead_in)))
   for at, lead_in in lead_ins {
     invariant @is_right_about(searches)
-    invariant every run in runs { @is_step(:new_machine, old_id, new_id, run) }
+    invariant every run in runs { @differs_at(:new_machine, old_id, new_id, run) }
     invariant every run: List<Text> {
-      if @is_step(:new_machine, old_id, new_id, run) {
+      if @differs_at(:new_machine, old_id, new_id, run) {
         runs.has(run) or lead_ins[at..].has(run[..run.size - 1])
       }
     }
@@ -153,12 +154,12 @@ fn Comparison.add_gains(
 
   claim @is_right_about(searches)
   claim every run in runs {
-    (old runs).has(run) or @is_step(:new_machine, old_id, new_id, run)
+    (old runs).has(run) or @differs_at(:new_machine, old_id, new_id, run)
   }
 
   claim every run in old runs { runs.has(run) }
   claim every run: List<Text> {
-    if @is_step(:new_machine, old_id, new_id, run) and run[..run.size - 1] == lead_in {
+    if @differs_at(:new_machine, old_id, new_id, run) and run[..run.size - 1] == lead_in {
       runs.has(run)
     }
   }
@@ -168,12 +169,12 @@ fn Comparison.add_gains(
   for at, event in departures {
     invariant @is_right_about(searches)
     invariant every run in runs {
-      (old runs).has(run) or @is_step(:new_machine, old_id, new_id, run)
+      (old runs).has(run) or @differs_at(:new_machine, old_id, new_id, run)
     }
 
     invariant every run in old runs { runs.has(run) }
     invariant every run: List<Text> {
-      if @is_step(:new_machine, old_id, new_id, run) and run[..run.size - 1] == lead_in {
+      if @differs_at(:new_machine, old_id, new_id, run) and run[..run.size - 1] == lead_in {
         runs.has(run) or departures[at..].has(run[run.size - 1])
       }
     }
@@ -197,7 +198,7 @@ fn Comparison.doubtful_lead_ins(self, old_id: StateId, new_id: StateId) -> List<
 
   claim every lead_in in result { @is_lead_in(@old_machine.names[old_id], lead_in) }
   claim every run: List<Text> {
-    if @is_step(:new_machine, old_id, new_id, run) { result.has(run[..run.size - 1]) }
+    if @differs_at(:new_machine, old_id, new_id, run) { result.has(run[..run.size - 1]) }
   }
 
   var doubtful = List<List<Text>>()
@@ -205,7 +206,7 @@ fn Comparison.doubtful_lead_ins(self, old_id: StateId, new_id: StateId) -> List<
   for lead_in, followers in lead_ins {
     invariant every listed in doubtful { lead_ins.has(listed) }
     invariant every run: List<Text> {
-      if @is_step(:new_machine, old_id, new_id, run) {
+      if @differs_at(:new_machine, old_id, new_id, run) {
         doubtful.has(run[..run.size - 1]) or _rest.has(run[..run.size - 1])
       }
     }
@@ -280,7 +281,7 @@ internal spec fn Comparison.is_lead_in(self, old_state: Str, run: [Text]) -> Boo
   }
 }
 
-spec fn Comparison.is_step(
+spec fn Comparison.differs_at(
   self,
   allowed_by: Version,
   old_id: StateId,
@@ -302,7 +303,7 @@ spec fn Comparison.is_step(
 }
 
 // One event, which only that machine allows.
-spec fn Comparison.is_plain_step(
+spec fn Comparison.differs_by_exit(
   self,
   allowed_by: Version,
   old_id: StateId,
@@ -317,7 +318,7 @@ spec fn Comparison.is_plain_step(
   in_old != in_new and in_old == (allowed_by == :old_machine)
 }
 
-proof fn steps_without_rules(
+proof fn no_rule_leaves_only_exits(
   comparison: Comparison,
   allowed_by: Version,
   old_id: StateId,
@@ -332,8 +333,8 @@ proof fn steps_without_rules(
     comparison.rulebook.rule_for(old_state, event) is none
   }
 
-  claim comparison.is_step(allowed_by, old_id, new_id, step)
-    == comparison.is_plain_step(allowed_by, old_id, new_id, step)
+  claim comparison.differs_at(allowed_by, old_id, new_id, step)
+    == comparison.differs_by_exit(allowed_by, old_id, new_id, step)
 
   if step.size == 1 {
     event = step[0]
