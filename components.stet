@@ -1,4 +1,4 @@
-// Splits a graph into its strongly connected components: groups of nodes that all lead to each
+// Splits a graph into its strongly connected components: sets of nodes that all lead to each
 // other. The package graph does that too, but claims nothing that our proofs could use.
 
 pub type Components { leaders: List<Size>, ranks: List<Size> }
@@ -6,7 +6,7 @@ pub type Components { leaders: List<Size>, ranks: List<Size> }
 // For a graph that has no edges, however many nodes it has.
 pub fn Components.empty() -> Components { Components { leaders: [], ranks: [] } }
 
-// The node that stands for this one's component.
+// The node by which this one's component is known.
 pub fn Components.leader(self, node: Size) -> Size { @leaders.get(node) else node }
 
 // An edge that leaves a component goes to one of a lower rank.
@@ -47,8 +47,9 @@ type Search {
   weights: List<Size>,
   // The nodes whose components aren't finished. Each leads to all that come after it.
   open: List<Size> = [],
-  // Where each group of those begins that's known to be in one component.
-  groups: List<Size> = [],
+  // Where each *cluster* of those begins. Its nodes are known to be in one component, which may
+  // turn out to have more.
+  clusters: List<Size> = [],
   pending: List<Edge> = [],
   // The finished components' leaders, by rank.
   finished: List<Size> = [],
@@ -67,8 +68,8 @@ fn Search.start_from(edit self, edges: [List<Size>], root: Size) {
   claim @has_seen_all(old @marks)
 
   if @marks[root] is :unseen { @enter(edges, root) }
-  while @groups.last() is some(first) {
-    decreases (@unseen_count(), @pending.size + @groups.size)
+  while @clusters.last() is some(first) {
+    decreases (@unseen_count(), @pending.size + @clusters.size)
 
     // Each of the three moves keeps the search valid, and forgets no node.
     invariant @is_valid(edges) and @marks[root] is not :unseen and @has_seen_all(old @marks)
@@ -76,7 +77,7 @@ fn Search.start_from(edit self, edges: [List<Size>], root: Size) {
     if @pending.last() is some(edge) and edge.at >= first {
       if @marks[edge.to] is :unseen { @enter(edges, edge.to) } else { @settle_edge(edges) }
     } else {
-      @close_group(edges)
+      @close_cluster(edges)
     }
   }
 }
@@ -92,7 +93,7 @@ fn Search.enter(edit self, edges: [List<Size>], node: Size) {
   at = @open.size
   @marks[node] = :open(at)
   @open.push(node)
-  @groups.push(at)
+  @clusters.push(at)
   for i, to in edges[node] {
     invariant @pending == old @pending + edges[node][..i].map(target => Edge { at, to: target })
 
@@ -100,37 +101,38 @@ fn Search.enter(edit self, edges: [List<Size>], node: Size) {
   }
 }
 
-// The last edge goes to a node that's been seen. If that's open, the groups from there on are one.
+// The last edge goes to a node that's been seen. If that's open, the clusters from there on are
+// one.
 fn Search.settle_edge(edit self, edges: [List<Size>]) {
   proved require is_graph(edges) and @is_valid(edges)
   proved require @pending.last() is some(last)
     and @marks[last.to] is not :unseen
-    and every first in @groups { first <= last.at }
+    and every first in @clusters { first <= last.at }
 
   claim @is_valid(edges) and @marks == old @marks
-  claim @pending.size < old @pending.size and @groups.size <= old @groups.size
+  claim @pending.size < old @pending.size and @clusters.size <= old @clusters.size
 
   edge = @pending.pop() else panic("an edge is pending")
   :open(at) = @marks[edge.to] else return
-  while @groups.last() is some(first) and first > at {
-    invariant @groups.size > 0 and @groups.is_prefix_of(old @groups)
-    invariant every dropped in (old @groups)[@groups.size..] { dropped > at }
+  while @clusters.last() is some(first) and first > at {
+    invariant @clusters.size > 0 and @clusters.is_prefix_of(old @clusters)
+    invariant every dropped in (old @clusters)[@clusters.size..] { dropped > at }
 
-    _ = @groups.pop()
+    _ = @clusters.pop()
   }
 }
 
-// The last group has no edge left to follow, so it's a whole component.
-fn Search.close_group(edit self, edges: [List<Size>]) {
+// The last cluster has no edge left to follow, so it's a whole component.
+fn Search.close_cluster(edit self, edges: [List<Size>]) {
   proved require is_graph(edges) and @is_valid(edges)
-  proved require @groups.last() is some(last) and every edge in @pending { edge.at < last }
+  proved require @clusters.last() is some(last) and every edge in @pending { edge.at < last }
 
   claim @is_valid(edges) and @has_seen_all(old @marks)
   claim @unseen_count() == (old self).unseen_count()
-  claim @pending.size == old @pending.size and @groups.size < old @groups.size
+  claim @pending.size == old @pending.size and @clusters.size < old @clusters.size
 
-  first = @groups.pop() else panic("a group is open")
-  leader = @open[first..].max_by(node => @weights[node]) else panic("a group has a node")
+  first = @clusters.pop() else panic("a cluster is open")
+  leader = @open[first..].max_by(node => @weights[node]) else panic("a cluster has a node")
   for at in first..@open.size {
     invariant every node, mark in old @marks {
       if mark is :open(i) and first <= i < at {
@@ -172,12 +174,12 @@ pub spec fn Components.is_right_about(self, edges: [List<Size>], node: Size) -> 
     and every to in edges[node] { @leader(to) == leader or @rank(to) < @rank(node) }
 }
 
-pub spec data Steps { count: Int }
+pub spec data PathLength { count: Int }
 
 pub spec fn leads_to(edges: [List<Size>], from: Size, to: Size) -> Bool {
   opaque
 
-  any steps: Steps { leads_within(edges, from, to, steps.count) }
+  any length: PathLength { leads_within(edges, from, to, length.count) }
 }
 
 pub spec fn leads_within(edges: [List<Size>], from: Size, to: Size, count: Int) -> Bool {
@@ -207,9 +209,9 @@ spec fn Search.is_in_shape(self, edges: [List<Size>]) -> Bool {
     and (every node, mark in @marks {
       if mark is :open(at) { at < @open.size and @open[at] == node }
     })
-    and (@open.is_empty() or @groups.first() == 0)
-    and (every j, first in @groups {
-      first < @open.size and every i in 0..j { @groups[i] < first }
+    and (@open.is_empty() or @clusters.first() == 0)
+    and (every j, first in @clusters {
+      first < @open.size and every i in 0..j { @clusters[i] < first }
     })
     and every j, edge in @pending {
       edge.at < @open.size
@@ -218,18 +220,19 @@ spec fn Search.is_in_shape(self, edges: [List<Size>]) -> Bool {
     }
 }
 
-// One open node leads to another, unless that's in an earlier group.
+// One open node leads to another, unless that's in an earlier cluster.
 spec fn Search.has_paths(self, edges: [List<Size>]) -> Bool {
   require @is_in_shape(edges)
 
   (every edge in @pending { leads_to(edges, @open[edge.at], edge.to) }) and every i, from in @open {
     every j, to in @open {
-      leads_to(edges, from, to) or any first in @groups { j < first <= i }
+      leads_to(edges, from, to) or any first in @clusters { j < first <= i }
     }
   }
 }
 
-// An open node's edge is pending if it goes to an earlier group, or to a node that's not been seen.
+// An open node's edge is pending if it goes to an earlier cluster, or to a node that's not been
+// seen.
 spec fn Search.misses_no_edge(self, edges: [List<Size>]) -> Bool {
   require @is_in_shape(edges)
 
@@ -238,7 +241,7 @@ spec fn Search.misses_no_edge(self, edges: [List<Size>]) -> Bool {
       to < edges.size
         and (@pending.has(Edge { at, to })
           or @marks[to] is :closed
-          or (@marks[to] is :open(j) and every first in @groups { not j < first <= at }))
+          or (@marks[to] is :open(j) and every first in @clusters { not j < first <= at }))
     }
   }
 }
@@ -260,23 +263,23 @@ proof fn paths_join(edges: [List<Size>], a: Size, b: Size, c: Size) {
   about leads_to(edges, a, b), leads_to(edges, b, c)
   claim if leads_to(edges, a, b) and leads_to(edges, b, c) { leads_to(edges, a, c) }
 
-  prove every first: Steps, second: Steps {
+  prove every first: PathLength, second: PathLength {
     if leads_within(edges, a, b, first.count) and leads_within(edges, b, c, second.count) {
       leads_to(edges, a, c)
     }
   } by {
-    steps_add_up(edges, a, b, c, first.count, second.count)
+    lengths_add_up(edges, a, b, c, first.count, second.count)
   }
 }
 
-proof fn steps_add_up(edges: [List<Size>], a: Size, b: Size, c: Size, first: Int, second: Int) {
+proof fn lengths_add_up(edges: [List<Size>], a: Size, b: Size, c: Size, first: Int, second: Int) {
   require leads_within(edges, a, b, first), leads_within(edges, b, c, second)
   decreases max(first, 0)
 
   claim leads_within(edges, a, c, first + second)
 
   if first > 0 and edges[a].first_where(to => leads_within(edges, to, b, first - 1)) is some(next) {
-    steps_add_up(edges, next, b, c, first - 1, second)
+    lengths_add_up(edges, next, b, c, first - 1, second)
   }
 }
 
@@ -286,6 +289,6 @@ proof fn edges_are_paths(edges: [List<Size>], node: Size) {
   claim leads_to(edges, node, node)
 
   claim every to in edges[node] { leads_to(edges, node, to) } by {
-    prove leads_within(edges, node, to, Steps { count: 1 }.count)
+    prove leads_within(edges, node, to, PathLength { count: 1 }.count)
   }
 }

@@ -45,7 +45,7 @@ fn Comparison.departures(
 
   exits = @new_machine.moves[new_id]
   question = Question { lead_in, exits }
-  start = Progress { old_id: @openers.leader(old_id), done: 0 }
+  start = Progress { leader: @openers.leader(old_id), done: 0 }
   has_try = searches.use_try(question, new_id)
   positions = if @search(start, question, has_try, edit searches.allowance) is some(found) {
     found
@@ -102,7 +102,7 @@ fn Comparison.search(
     progress = found.key_at(at)
     if allowance == 0 and not (has_try and progress.done == 0) { return none }
     outlook = @outlook(progress, question)
-    allowance -= min(allowance, @steps_for(outlook))
+    allowance -= min(allowance, @work_for(outlook))
     expected.extend(outlook.expected)
     found.extend(outlook.nexts)
     at += 1
@@ -131,10 +131,10 @@ fn Comparison.search(
 }
 
 // Roughly what it took to work out an outlook, including the events that came to nothing.
-fn Comparison.steps_for(self, outlook: Outlook) -> Size {
-  proved require outlook.from.old_id < @old_machine.names.size
+fn Comparison.work_for(self, outlook: Outlook) -> Size {
+  proved require outlook.from.leader < @old_machine.names.size
 
-  leader = outlook.from.old_id
+  leader = outlook.from.leader
   listed = if @openers.group(leader) is some(group) { group.by_first.size } else { 0 }
   1 + @old_machine.moves[leader].size + listed + outlook.expected.size + outlook.nexts.size
 }
@@ -178,7 +178,7 @@ proof fn nothing_else_is_expected(
 ) {
   require every progress in found { comparison.is_expanded(progress, found, expected, question) }
   require found.has(from), comparison.expects_at(from, question, position)
-  decreases (question.lead_in.size - from.done, comparison.openers.rank(from.old_id))
+  decreases (question.lead_in.size - from.done, comparison.openers.rank(from.leader))
 
   claim expected.has(position)
 

@@ -7,12 +7,12 @@
 import ./machine { Machine, StateId }
 import ./rules { Rulebook, translation_continues }
 
-// A pair of states that some history leads to, and the last step of a shortest such history.
+// A pair of states that some history leads to, and the last event of a shortest such history.
 pub data Visit {
   old_id: StateId,
   new_id: StateId?,  // This is none if the new machine refuses the history's translation.
   depth: Size,
-  parent: Size,  // The first visit has no last step, so its parent and event mean nothing.
+  parent: Size,  // The first visit has no last event, so its parent and event mean nothing.
   event: Text,
 }
 
@@ -94,7 +94,7 @@ fn Exploration.expand(
         or @landings[target].has(new_machine.id_from(from_new, rulebook.meaning(old_state, done)))
     }
 
-    new_id = rulebook.step(new_machine, from_new, old_state, event)
+    new_id = rulebook.new_id_after(new_machine, from_new, old_state, event)
     if not @landings[old_id].has(new_id) { @record(Visit { old_id, new_id, depth, parent, event }) }
   }
 }
@@ -145,7 +145,7 @@ pub spec fn Exploration.is_tree(self) -> Bool {
   }
 }
 
-// The tree starts where the machines do, and both machines agree with each of its steps.
+// The tree starts where the machines do, and both machines agree with each of its events.
 spec fn Exploration.is_sound(
   self,
   old_machine: Machine,
@@ -160,7 +160,7 @@ spec fn Exploration.is_sound(
       visit.old_id < old_machine.names.size and (visit.new_id else 0) < new_machine.names.size
     })
     and every i in 1..@visits.size {
-      old_machine.step(@visits[@visits[i].parent].old_id, @visits[i].event) == @visits[i].old_id
+      old_machine.next_id(@visits[@visits[i].parent].old_id, @visits[i].event) == @visits[i].old_id
         and @visits[@visits[i].parent].new_id_after(
           old_machine,
           new_machine,

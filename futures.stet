@@ -6,8 +6,9 @@ part of migrate
 // Which of a new state's events could follow the lead-in, in a translation?
 data Question { lead_in: [Text], exits: read Map<Text, StateId> }
 
-// The old machine could get to this group by events that stand for the first `done` of a run.
-data Progress { old_id: StateId, done: Size }
+// The old machine could get to the group that has this leader, by events that stand for the first
+// `done` events of the lead-in.
+data Progress { leader: StateId, done: Size }
 
 data Outlook {
   from: Progress,
@@ -24,13 +25,13 @@ fn Comparison.outlook(self, from: Progress, question: Question) -> Outlook {
 
   var outlook = Outlook { from }
   if question.lead_in.get(from.done) is some(first)
-      and not @openers.may_lead_to(from.old_id, first) {
+      and not @openers.may_lead_to(from.leader, first) {
     proof nothing_is_expected_too_low(self, from, question)
     return outlook
   }
 
-  if @openers.group(from.old_id) is some(group) {
-    outlook.nexts = group.skips_to.map(old_id => Progress { old_id, done: from.done })
+  if @openers.group(from.leader) is some(group) {
+    outlook.nexts = group.skips_to.map(leader => Progress { leader, done: from.done })
   }
 
   prove every next in outlook.nexts { @is_advance(from, next, question) } by {
@@ -38,23 +39,23 @@ fn Comparison.outlook(self, from: Progress, question: Question) -> Outlook {
   }
 
   if question.lead_in.get(from.done) is some(event) {
-    alike = @openers_of(from.old_id, event)
+    alike = @openers_of(from.leader, event)
     for at, opener in alike {
       invariant every earlier in alike[..at] { @takes_in(outlook, earlier, question) }
 
-      @follow(opener, question, edit outlook)
+      @take_in(opener, question, edit outlook)
     }
   } else {
-    outlook.expected = @first_events(from.old_id, question.exits)
+    outlook.expected = @first_events(from.leader, question.exits)
     prove every position in outlook.expected { @expects_at(from, question, position) } by {
       first_event_is_expected(self, from, question, position)
     }
   }
 
   prove every opener: Opener {
-    if @is_in_group(opener, from.old_id) { @takes_in(outlook, opener, question) }
+    if @is_in_group(opener, from.leader) { @takes_in(outlook, opener, question) }
   } by {
-    opener_is_listed(self, opener, from.old_id)
+    opener_is_listed(self, opener, from.leader)
   }
 
   proof outlook_is_complete(self, outlook, question)
@@ -126,10 +127,10 @@ fn Comparison.first_events(self, leader: StateId, exits: Map<Text, StateId>) -> 
 }
 
 // Adds what comes of a transition whose translation starts as the rest of the lead-in does.
-fn Comparison.follow(self, opener: Opener, question: Question, edit outlook: Outlook) {
+fn Comparison.take_in(self, opener: Opener, question: Question, edit outlook: Outlook) {
   proved require @is_within(outlook.from, question.lead_in) and @is_sound(outlook, question)
   proved require question.lead_in.get(outlook.from.done) is some(first)
-    and @opens_with(opener, outlook.from.old_id, first)
+    and @opens_with(opener, outlook.from.leader, first)
 
   claim outlook.from == old outlook.from and @is_sound(outlook, question)
   claim (old outlook.expected).is_prefix_of(outlook.expected)
@@ -144,11 +145,11 @@ fn Comparison.follow(self, opener: Opener, question: Question, edit outlook: Out
   if meaning.first_items(rest.size) != rest.first_items(meaning.size) { return }
   if meaning.get(rest.size) is some(event) {
     position = question.exits.position(event) else return
-    proof opener_begins(self, opener, outlook.from.old_id, rest + [question.exits.key_at(position)])
+    proof opener_begins(self, opener, outlook.from.leader, rest + [question.exits.key_at(position)])
     outlook.expected.push(position)
   } else {
-    old_id = @openers.leader(moves.value_at(opener.position))
-    next = Progress { old_id, done: done + meaning.size }
+    leader = @openers.leader(moves.value_at(opener.position))
+    next = Progress { leader, done: done + meaning.size }
     proof opener_is_an_advance(self, opener, outlook.from, next, question)
     outlook.nexts.push(next)
   }
@@ -177,14 +178,14 @@ internal spec fn Comparison.translation_from(self, old_state: Str, events: [Text
 // The exit at this position could come just after the lead-in.
 spec fn Comparison.expects(
   self,
-  old_id: StateId,
+  leader: StateId,
   lead_in: [Text],
   exits: Map<Text, StateId>,
   position: Size,
 ) -> Bool {
-  old_id < @old_machine.names.size
+  leader < @old_machine.names.size
     and position < exits.size
-    and @could_begin(@old_machine.names[old_id], lead_in + [exits.key_at(position)])
+    and @could_begin(@old_machine.names[leader], lead_in + [exits.key_at(position)])
 }
 
 spec fn Comparison.expects_at(
@@ -194,7 +195,7 @@ spec fn Comparison.expects_at(
   position: Size,
 ) -> Bool {
   progress.done <= question.lead_in.size
-    and @expects(progress.old_id, question.lead_in[progress.done..], question.exits, position)
+    and @expects(progress.leader, question.lead_in[progress.done..], question.exits, position)
 }
 
 spec fn Comparison.is_leader(self, old_id: StateId) -> Bool {
@@ -202,7 +203,7 @@ spec fn Comparison.is_leader(self, old_id: StateId) -> Bool {
 }
 
 spec fn Comparison.is_within(self, progress: Progress, lead_in: [Text]) -> Bool {
-  @is_leader(progress.old_id) and progress.done <= lead_in.size
+  @is_leader(progress.leader) and progress.done <= lead_in.size
 }
 
 // An exit is expected just when the outlook lists it, or it's expected from one of the nexts.
@@ -228,9 +229,9 @@ spec fn Comparison.is_advance(self, from: Progress, to: Progress, question: Ques
   }
 }
 
-// A search never goes round in a circle, since each step is further by this measure.
+// A search never goes round in a circle, since each advance is further by this measure.
 spec fn Comparison.is_further(self, a: Progress, b: Progress) -> Bool {
-  a.done > b.done or (a.done == b.done and @openers.rank(a.old_id) < @openers.rank(b.old_id))
+  a.done > b.done or (a.done == b.done and @openers.rank(a.leader) < @openers.rank(b.leader))
 }
 
 spec fn Comparison.is_in_group(self, opener: Opener, leader: StateId) -> Bool {
@@ -259,8 +260,8 @@ spec fn Comparison.takes_in(self, outlook: Outlook, opener: Opener, question: Qu
   rest = question.lead_in[outlook.from.done..]
   if meaning.is_prefix_of(rest) {
     to = @openers.leader(opener.target(@old_machine))
-    return (meaning.size == 0 and to == outlook.from.old_id) or any next in outlook.nexts {
-      next.old_id == to and next.done == outlook.from.done + meaning.size
+    return (meaning.size == 0 and to == outlook.from.leader) or any next in outlook.nexts {
+      next.leader == to and next.done == outlook.from.done + meaning.size
     }
   }
 

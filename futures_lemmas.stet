@@ -12,7 +12,7 @@ proof fn beginning_carries_back(
 ) {
   spec names = comparison.old_machine.names
 
-  require from < names.size, comparison.old_machine.step(from, event) == to
+  require from < names.size, comparison.old_machine.next_id(from, event) == to
 
   spec meaning = comparison.rulebook.meaning(names[from], event)
 
@@ -93,15 +93,15 @@ proof fn leader_begins_alike(comparison: Comparison, old_id: StateId, run: [Text
 
   prove every from in 0..names.size {
     every to in 0..names.size {
-      every steps: Steps {
-        if leads_within(comparison.openers.skips, from, to, steps.count)
+      every length: PathLength {
+        if leads_within(comparison.openers.skips, from, to, length.count)
             and comparison.could_begin(names[to], run) {
           comparison.could_begin(names[from], run)
         }
       }
     }
   } by {
-    skips_carry_back(comparison, from, to, steps.count, run)
+    skips_carry_back(comparison, from, to, length.count, run)
   }
 }
 
@@ -132,18 +132,18 @@ proof fn opener_is_an_advance(
   to: Progress,
   question: Question,
 ) {
-  require comparison.is_in_group(opener, from.old_id), from.done <= question.lead_in.size
+  require comparison.is_in_group(opener, from.leader), from.done <= question.lead_in.size
 
   spec meaning = opener.meaning(comparison.old_machine, comparison.rulebook)
   spec target = opener.target(comparison.old_machine)
   spec rest = question.lead_in[from.done..]
 
   require meaning.is_prefix_of(rest), to != from
-  require to.old_id == comparison.openers.leader(target), to.done == from.done + meaning.size
+  require to.leader == comparison.openers.leader(target), to.done == from.done + meaning.size
 
   claim comparison.is_advance(from, to, question)
 
-  opener_begins(comparison, opener, from.old_id, [])
+  opener_begins(comparison, opener, from.leader, [])
   if meaning.size == 0 {
     prove has_skip(comparison.old_machine, comparison.rulebook, opener.from, target)
   }
@@ -156,7 +156,7 @@ proof fn opener_is_an_advance(
   } by {
     last = question.exits.key_at(position)
     prove (rest + [last])[meaning.size..] == question.lead_in[to.done..] + [last]
-    opener_begins(comparison, opener, from.old_id, rest + [last])
+    opener_begins(comparison, opener, from.leader, rest + [last])
   }
 }
 
@@ -167,14 +167,14 @@ proof fn skip_is_an_advance(
   question: Question,
 ) {
   require comparison.is_within(from, question.lead_in), to.done == from.done
-  require comparison.openers.group(from.old_id) is some(group) and group.skips_to.has(to.old_id)
+  require comparison.openers.group(from.leader) is some(group) and group.skips_to.has(to.leader)
 
   claim comparison.is_advance(from, to, question)
 
   prove every opener: Opener {
-    if comparison.is_in_group(opener, from.old_id)
+    if comparison.is_in_group(opener, from.leader)
         and opener.meaning(comparison.old_machine, comparison.rulebook).size == 0
-        and comparison.openers.leader(opener.target(comparison.old_machine)) == to.old_id {
+        and comparison.openers.leader(opener.target(comparison.old_machine)) == to.leader {
       comparison.is_advance(from, to, question)
     }
   } by {
@@ -188,29 +188,29 @@ proof fn first_event_is_expected(
   question: Question,
   position: Size,
 ) {
-  require comparison.is_leader(from.old_id),
+  require comparison.is_leader(from.leader),
     from.done == question.lead_in.size,
     position < question.exits.size
 
   spec event = question.exits.key_at(position)
 
-  require comparison.is_first_event(from.old_id, event)
+  require comparison.is_first_event(from.leader, event)
 
   claim comparison.expects_at(from, question, position)
 
   prove every opener: Opener {
-    if comparison.opens_with(opener, from.old_id, event) {
+    if comparison.opens_with(opener, from.leader, event) {
       comparison.expects_at(from, question, position)
     }
   } by {
-    opener_begins(comparison, opener, from.old_id, question.lead_in[from.done..] + [event])
+    opener_begins(comparison, opener, from.leader, question.lead_in[from.done..] + [event])
   }
 
-  if comparison.openers.group(from.old_id) is some(group)
+  if comparison.openers.group(from.leader) is some(group)
       and group.by_first.get(event) is some(alike) {
-    prove comparison.opens_with(alike[0], from.old_id, event)
-  } else if comparison.old_machine.moves[from.old_id].position(event) is some(own) {
-    prove comparison.opens_with(Opener { from: from.old_id, position: own }, from.old_id, event)
+    prove comparison.opens_with(alike[0], from.leader, event)
+  } else if comparison.old_machine.moves[from.leader].position(event) is some(own) {
+    prove comparison.opens_with(Opener { from: from.leader, position: own }, from.leader, event)
   }
 }
 
@@ -238,23 +238,23 @@ proof fn unlisted_state_has_no_rule(comparison: Comparison, old_id: StateId) {
 }
 
 proof fn nothing_is_expected_too_low(comparison: Comparison, from: Progress, question: Question) {
-  require from.old_id < comparison.old_machine.names.size, from.done < question.lead_in.size
+  require from.leader < comparison.old_machine.names.size, from.done < question.lead_in.size
   require question.lead_in[from.done].size <= Size.max_items()
-  require not comparison.openers.may_lead_to(from.old_id, question.lead_in[from.done])
+  require not comparison.openers.may_lead_to(from.leader, question.lead_in[from.done])
 
   claim every position: Size { not comparison.expects_at(from, question, position) }
 
   prove every position in 0..question.exits.size {
     every future: Future {
       not comparison.begins(
-        comparison.old_machine.names[from.old_id],
+        comparison.old_machine.names[from.leader],
         future.events,
         question.lead_in[from.done..] + [question.exits.key_at(position)],
       )
     }
   } by {
     run = question.lead_in[from.done..] + [question.exits.key_at(position)]
-    nothing_begins_too_low(comparison, from.old_id, future.events, question.lead_in[from.done], run)
+    nothing_begins_too_low(comparison, from.leader, future.events, question.lead_in[from.done], run)
   }
 }
 
@@ -295,12 +295,12 @@ proof fn outlook_is_complete(comparison: Comparison, outlook: Outlook, question:
   } by {
     run = question.lead_in[outlook.from.done..] + [question.exits.key_at(position)]
     prove every future: Future {
-      if comparison.begins(comparison.old_machine.names[outlook.from.old_id], future.events, run) {
+      if comparison.begins(comparison.old_machine.names[outlook.from.leader], future.events, run) {
         comparison.explains(outlook, question, position)
       }
     } by {
       future_is_explained(
-        comparison, outlook, question, position, outlook.from.old_id, future.events,
+        comparison, outlook, question, position, outlook.from.leader, future.events,
       )
     }
   }
@@ -308,7 +308,7 @@ proof fn outlook_is_complete(comparison: Comparison, outlook: Outlook, question:
 
 spec fn Comparison.takes_in_all(self, outlook: Outlook, question: Question) -> Bool {
   @is_within(outlook.from, question.lead_in) and every opener: Opener {
-    if @is_in_group(opener, outlook.from.old_id) { @takes_in(outlook, opener, question) }
+    if @is_in_group(opener, outlook.from.leader) { @takes_in(outlook, opener, question) }
   }
 }
 
@@ -324,7 +324,7 @@ proof fn future_is_explained(
   spec old_machine = comparison.old_machine
 
   require comparison.takes_in_all(outlook, question), position < question.exits.size
-  require old_id < old_machine.names.size, comparison.openers.leader(old_id) == outlook.from.old_id
+  require old_id < old_machine.names.size, comparison.openers.leader(old_id) == outlook.from.leader
 
   spec rest = question.lead_in[outlook.from.done..]
   spec last = question.exits.key_at(position)
@@ -343,7 +343,7 @@ proof fn future_is_explained(
       left = question.lead_in[outlook.from.done + meaning.size..] + [last]
       prove comparison.begins(old_machine.names[to], Future { events: events[1..] }.events, left)
       leader_begins_alike(comparison, to, left)
-      if meaning.size == 0 and comparison.openers.leader(to) == outlook.from.old_id {
+      if meaning.size == 0 and comparison.openers.leader(to) == outlook.from.leader {
         future_is_explained(comparison, outlook, question, position, to, events[1..])
       }
     }
@@ -357,7 +357,7 @@ proof fn nothing_is_found_twice(comparison: Comparison, found: Set<Progress>, ru
 
   pigeonhole_in_range(
     found.keys(),
-    progress => progress.old_id * (run.size + 1) + progress.done,
+    progress => progress.leader * (run.size + 1) + progress.done,
     0,
     comparison.old_machine.names.size * (run.size + 1),
   )

@@ -164,14 +164,14 @@ pub fn Machine.next(self, state: Str, event: Str) -> Str? {
   @names[try @moves[try @ids.get(state)].get(event)]
 }
 
-// `next` by ids. None stands for having refused an event, which nothing recovers from.
-internal fn Machine.step(self, id: StateId?, event: Str) -> StateId? {
+// `next` by ids. None means having refused an event, which nothing recovers from.
+internal fn Machine.next_id(self, id: StateId?, event: Str) -> StateId? {
   require (id else 0) < @names.size
 
   try @moves[try id].get(event)
 }
 
-// Takes a step for each event in turn.
+// `next_id` for each event in turn.
 internal fn Machine.follow(self, id: StateId?, events: [Text]) -> StateId? {
   require (id else 0) < @names.size
 
@@ -181,7 +181,7 @@ internal fn Machine.follow(self, id: StateId?, events: [Text]) -> StateId? {
   for at, event in events {
     invariant reached == @id_from(id, events[..at])
 
-    reached = @step(reached, event)
+    reached = @next_id(reached, event)
   }
 
   reached
@@ -189,7 +189,7 @@ internal fn Machine.follow(self, id: StateId?, events: [Text]) -> StateId? {
 
 // Where each event of a run is listed among those of the state that it leaves, as far as it's
 // allowed.
-internal fn Machine.ranks(self, id: StateId, events: [Text]) -> List<Int> {
+internal fn Machine.exit_positions(self, id: StateId, events: [Text]) -> List<Int> {
   require id < @names.size
 
   var ranks = List<Int>(), reached = id
@@ -234,7 +234,7 @@ internal spec fn Machine.id_after(self, history: [Text]) -> StateId? {
   claim @name_of(result) == @state_after(history)
 
   event = history.last() else return 0
-  @step(@id_after(history[..history.size - 1]), event)
+  @next_id(@id_after(history[..history.size - 1]), event)
 }
 
 internal spec fn Machine.id_from(self, id: StateId?, events: [Text]) -> StateId? {
@@ -244,7 +244,7 @@ internal spec fn Machine.id_from(self, id: StateId?, events: [Text]) -> StateId?
   claim if id is none { result is none }
 
   event = events.last() else return id
-  @step(@id_from(id, events[..events.size - 1]), event)
+  @next_id(@id_from(id, events[..events.size - 1]), event)
 }
 
 internal proof fn replay_continues(machine: Machine, history: [Text], more: [Text]) {

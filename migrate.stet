@@ -7,7 +7,7 @@ pub module
 must not panic
 must terminate
 
-import ./components { Steps, leads_within }
+import ./components { PathLength, leads_within }
 import ./exploration { Exploration, history_is_visited, path_leads_there }
 import ./machine { StateId, refusal_is_final, replay_continues }
 import ./openers { Opener, Openers, has_skip }

@@ -50,7 +50,7 @@ test "a table answers as a plain search does, whatever it was asked before" (
     for old_id in 0..old_machine.names.size {
       lead_in = letters[old_id % 3..].map(letter => event_names[letter])
       question = Question { lead_in, exits: new_machine.moves[0] }
-      start = Progress { old_id: comparison.openers.leader(old_id), done: 0 }
+      start = Progress { leader: comparison.openers.leader(old_id), done: 0 }
       expect comparison.search(start, question, true, edit allowance)
         == comparison.look_up(edit table, start, question)
     }

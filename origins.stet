@@ -22,12 +22,12 @@ pub fn origins_of(machine: Machine, events: [Text], to: StateId) -> Set<StateId>
 
     prove every from in 0..machine.names.size {
       machine.id_from(from, events[at..])
-        == machine.id_from(machine.step(from, event), events[at + 1..])
+        == machine.id_from(machine.next_id(from, event), events[at + 1..])
     } by {
-      first_step_comes_first(machine, from, events[at..])
+      first_event_comes_first(machine, from, events[at..])
     }
 
-    origins = arrivals.step_back(machine, origins, event)
+    origins = arrivals.origins_by(machine, origins, event)
   }
 
   origins
@@ -109,13 +109,15 @@ fn Arrivals.sources(self, to: StateId) -> List<StateId> {
 }
 
 // Returns the states from which the event leads to one of the targets.
-fn Arrivals.step_back(self, machine: Machine, targets: Set<StateId>, event: Str) -> Set<StateId> {
+fn Arrivals.origins_by(self, machine: Machine, targets: Set<StateId>, event: Str) -> Set<StateId> {
   proved require @covers(machine, machine.names.size)
   proved require every to in targets { to < machine.names.size }
 
   claim every from: StateId {
     result.has(from)
-      == (from < machine.names.size and machine.step(from, event) is some(to) and targets.has(to))
+      == (from < machine.names.size
+        and machine.next_id(from, event) is some(to)
+        and targets.has(to))
   }
 
   var found = Set<StateId>()
@@ -123,7 +125,7 @@ fn Arrivals.step_back(self, machine: Machine, targets: Set<StateId>, event: Str)
     invariant every from: StateId {
       found.has(from)
         == (from < machine.names.size
-          and machine.step(from, event) is some(target)
+          and machine.next_id(from, event) is some(target)
           and targets.has(target)
           and not _rest.has(target))
     }
@@ -133,10 +135,11 @@ fn Arrivals.step_back(self, machine: Machine, targets: Set<StateId>, event: Str)
     for at, from in sources {
       invariant every state: StateId {
         found.has(state)
-          == (before.has(state) or (sources[..at].has(state) and machine.step(state, event) == to))
+          == (before.has(state)
+            or (sources[..at].has(state) and machine.next_id(state, event) == to))
       }
 
-      if machine.step(from, event) == to { found.add(from) }
+      if machine.next_id(from, event) == to { found.add(from) }
     }
   }
 
@@ -186,12 +189,13 @@ proof fn chain_is_kept(later_links: [Link], added: Link, link: Link, state: Stat
   }
 }
 
-proof fn first_step_comes_first(machine: Machine, from: StateId, events: [Text]) {
+proof fn first_event_comes_first(machine: Machine, from: StateId, events: [Text]) {
   require from < machine.names.size, events.size > 0
 
-  claim machine.id_from(from, events) == machine.id_from(machine.step(from, events[0]), events[1..])
+  claim machine.id_from(from, events)
+    == machine.id_from(machine.next_id(from, events[0]), events[1..])
 
   if events.size > 1 {
-    first_step_comes_first(machine, from, events[..events.size - 1])
+    first_event_comes_first(machine, from, events[..events.size - 1])
   }
 }

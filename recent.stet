@@ -182,8 +182,9 @@ fn Comparison.visits_beyond(self, indexes: Set<Size>, event: Str) -> Set<Size> {
     }
 
     visit = @exploration.visits[index]
-    old_id = @old_machine.step(visit.old_id, event) else continue
-    new_id = @rulebook.step(@new_machine, visit.new_id, @old_machine.names[visit.old_id], event)
+    old_id = @old_machine.next_id(visit.old_id, event) else continue
+    new_id =
+      @rulebook.new_id_after(@new_machine, visit.new_id, @old_machine.names[visit.old_id], event)
     prove @next_visit(index, event) == @exploration.landings[old_id][new_id]
     found.add(@exploration.landings[old_id][new_id])
   }
@@ -251,7 +252,7 @@ spec fn Comparison.next_visit(self, index: Size, event: Str) -> Size? {
   claim if result is some(next) { next < @exploration.visits.size }
 
   visit = try @exploration.visits.get(index)
-  old_id = try @old_machine.step(visit.old_id, event)
+  old_id = try @old_machine.next_id(visit.old_id, event)
   try @exploration.landings[old_id].get(
     visit.new_id_after(@old_machine, @new_machine, @rulebook, event)
   )

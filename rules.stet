@@ -128,7 +128,7 @@ pub spec fn Rulebook.meaning(self, state: Str, event: Str) -> [Text] {
 }
 
 // Where the new machine goes when an event leaves an old state, or none if it refuses on the way.
-pub inline fn Rulebook.step(
+pub inline fn Rulebook.new_id_after(
   self,
   new_machine: Machine,
   new_id: StateId?,
@@ -139,8 +139,9 @@ pub inline fn Rulebook.step(
 
   claim result == new_machine.id_from(new_id, @meaning(old_state, event))
 
-  if @is_empty() { return new_machine.step(new_id, event) }  // This saves hashing the event twice.
-  meaning = @rule_for(old_state, event) else return new_machine.step(new_id, event)
+  // This saves hashing the event twice.
+  if @is_empty() { return new_machine.next_id(new_id, event) }
+  meaning = @rule_for(old_state, event) else return new_machine.next_id(new_id, event)
   new_machine.follow(new_id, meaning)
 }
 
@@ -167,7 +168,7 @@ pub proof fn translation_continues(
   spec after = rulebook.translation(old_machine, history + [event])
 
   claim old_machine.id_after(history + [event])
-    == old_machine.step(old_machine.id_after(history), event)
+    == old_machine.next_id(old_machine.id_after(history), event)
   claim if old_machine.id_after(history) is some(old_id) {
     after == before + rulebook.meaning(old_machine.names[old_id], event)
       and new_machine.id_after(after) == new_machine.id_from(

@@ -19,7 +19,7 @@ fn Table.new(exit_count: Size) -> Table {
 fn Table.answer(self, progress: Progress, lead_in: [Text]) -> read Spans? {
   proved require progress.done <= lead_in.size
 
-  (try @answers.get(lead_in[progress.done..])).get(progress.old_id)
+  (try @answers.get(lead_in[progress.done..])).get(progress.leader)
 }
 
 // Returns the positions of the exits that aren't expected, in order.
@@ -33,7 +33,7 @@ fn Comparison.look_up(self, edit table: Table, start: Progress, question: Questi
   prove @is_right_answer(
     answer,
     table.met,
-    start.old_id,
+    start.leader,
     question.lead_in[start.done..],
     question.exits,
   )
@@ -57,7 +57,7 @@ fn Comparison.fill(self, edit table: Table, start: Progress, question: Question)
   lead_in = question.lead_in
   var outlooks = @unanswered(table, start, question)
   spec unsorted = outlooks
-  outlooks.sort_by_int(outlook => @openers.rank(outlook.from.old_id))
+  outlooks.sort_by_int(outlook => @openers.rank(outlook.from.leader))
   outlooks.sort_by_int(outlook => -outlook.from.done)
   spec sorted = outlooks
   prove is_permutation(sorted, unsorted)
@@ -134,15 +134,15 @@ fn Comparison.add_answer(self, edit table: Table, outlook: Outlook, question: Qu
     @is_right_answer(
       further[i],
       table.met,
-      next.old_id,
+      next.leader,
       question.lead_in[next.done..],
       question.exits,
     )
   }
 
   rest = question.lead_in[outlook.from.done..]
-  prove @is_right_answer(answer, table.met, outlook.from.old_id, rest, question.exits)
-  table.answers.get_or_insert(rest, Map())[outlook.from.old_id] = answer
+  prove @is_right_answer(answer, table.met, outlook.from.leader, rest, question.exits)
+  table.answers.get_or_insert(rest, Map())[outlook.from.leader] = answer
 }
 
 // Returns each exit's number, giving the next ones to those that are new.
@@ -170,7 +170,7 @@ fn number_all(edit met: Set<Size>, positions: [Size]) -> List<Size> {
 spec fn Table.has_answer(self, progress: Progress, lead_in: [Text]) -> Bool {
   progress.done <= lead_in.size
     and @answers.get(lead_in[progress.done..]) is some(by_group)
-    and by_group.has(progress.old_id)
+    and by_group.has(progress.leader)
 }
 
 spec fn Table.extends(self, earlier: Table, lead_in: [Text]) -> Bool {
@@ -201,7 +201,7 @@ spec fn Comparison.is_right_table(self, table: Table, exits: Map<Text, StateId>)
 spec fn Comparison.has_right_answers(self, table: Table, exits: Map<Text, StateId>) -> Bool {
   (every position in table.met { position < exits.size })
     and every rest, by_group in table.answers {
-      every old_id, answer in by_group { @is_right_answer(answer, table.met, old_id, rest, exits) }
+      every leader, answer in by_group { @is_right_answer(answer, table.met, leader, rest, exits) }
     }
 }
 
@@ -209,7 +209,7 @@ spec fn Comparison.is_right_answer(
   self,
   answer: Spans,
   met: Set<Size>,
-  old_id: StateId,
+  leader: StateId,
   rest: [Text],
   exits: Map<Text, StateId>,
 ) -> Bool {
@@ -217,7 +217,7 @@ spec fn Comparison.is_right_answer(
     if answer.has(number) { number < met.size }
   })
     and every position: Size {
-      holds(answer, met, position) == @expects(old_id, rest, exits, position)
+      holds(answer, met, position) == @expects(leader, rest, exits, position)
     }
 }
 

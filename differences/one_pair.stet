@@ -93,7 +93,9 @@ fn Comparison.losses_at(self, old_id: StateId, new_id: StateId) -> List<List<Tex
       _rest.has(done) or not @differs_at(:old_machine, old_id, new_id, [done]) or steps.has([done])
     }
 
-    if @rulebook.step(@new_machine, new_id, old_state, event) is none { steps.push([event]) }
+    if @rulebook.new_id_after(@new_machine, new_id, old_state, event) is none {
+      steps.push([event])
+    }
   }
 
   prove every step: List<Text> {
@@ -121,7 +123,7 @@ fn Comparison.gains_at(
 
   var runs = Set<List<Text>>()
   var lead_ins = @doubtful_lead_ins(old_id, new_id)
-  lead_ins.sort_by(lead_in => (lead_in.size, @new_machine.ranks(new_id, lead_in)))
+  lead_ins.sort_by(lead_in => (lead_in.size, @new_machine.exit_positions(new_id, lead_in)))
   for at, lead_in in lead_ins {
     invariant @is_right_about(searches)
     invariant every run in runs { @differs_at(:new_machine, old_id, new_id, run) }
@@ -293,7 +295,7 @@ spec fn Comparison.differs_at(
   old_state = @old_machine.names[old_id]
   match allowed_by {
     :old_machine => step.size == 1
-      and @old_machine.step(old_id, step[0]) is not none
+      and @old_machine.next_id(old_id, step[0]) is not none
       and @new_machine.id_from(new_id, @rulebook.meaning(old_state, step[0])) is none
     :new_machine => step.size > 0
       and @is_lead_in(old_state, step[..step.size - 1])

@@ -150,9 +150,9 @@ proof fn both_forms_agree(
 
   if step.size == 1 {
     prove migration.old_machine.id_after(difference.events)
-      == migration.old_machine.step(migration.old_machine.id_after(history), step[0])
+      == migration.old_machine.next_id(migration.old_machine.id_after(history), step[0])
     prove migration.new_machine.id_after(difference.events)
-      == migration.new_machine.step(migration.new_machine.id_after(history), step[0])
+      == migration.new_machine.next_id(migration.new_machine.id_after(history), step[0])
   }
 }
 
