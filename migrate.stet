@@ -7,26 +7,20 @@ pub module
 must not panic
 must terminate
 
-import ./components { PathLength, leads_within }
+import ./gains/components { PathLength, leads_within }
 import ./exploration { Exploration, history_is_visited, path_leads_there }
 import ./machine { StateId, refusal_is_final, replay_continues }
-import ./openers { Opener, Openers, has_skip }
+import ./gains/openers { Opener, Openers, has_skip }
 import ./origins { origins_of }
 import ./rules {
   Rulebook, are_valid, is_first_bad_rule, meaning_by, translation_continues, translation_only_grows,
 }
-import ./spans { Spans }
+import ./gains/spans { Spans }
 
-part differences/listing
-part comparison
-part departures
-part differences/without_rules
-part futures
-part futures_lemmas
-part recent
-part differences/one_pair
-part tables
-part translated
+part comparison, recent, translated
+part differences/listing, differences/one_pair, differences/without_rules
+part gains, gains/departures, gains/lead_ins, gains/lemmas
+part gains/outlooks, gains/plain_search, gains/tables
 
 pub type Machine = machine.Machine
 pub type Transition = machine.Transition

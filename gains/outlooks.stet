@@ -1,5 +1,5 @@
-// Looks one step into what the old machine could go on to do, given that its translation has to
-// start with a lead-in. departures.stet puts the steps together.
+// Looks one transition into what the old machine could go on to do, given that its translation has
+// to start with a lead-in. gains.stet explains the terms.
 
 part of migrate
 
@@ -153,26 +153,6 @@ fn Comparison.take_in(self, opener: Opener, question: Question, edit outlook: Ou
     proof opener_is_an_advance(self, opener, outlook.from, next, question)
     outlook.nexts.push(next)
   }
-}
-
-// Old events, with no limit on how many.
-internal spec data Future { events: List<Text> }
-
-// The run begins the translation of something that the old machine allows from this state.
-internal spec fn Comparison.could_begin(self, old_state: Str, run: [Text]) -> Bool {
-  any future: Future { @begins(old_state, future.events, run) }
-}
-
-internal spec fn Comparison.begins(self, old_state: Str, events: [Text], run: [Text]) -> Bool {
-  @translation_from(old_state, events) is some(translation) and run.is_prefix_of(translation)
-}
-
-// What events stand for from an old state on, or none if the old machine refuses them there.
-internal spec fn Comparison.translation_from(self, old_state: Str, events: [Text]) -> [Text]? {
-  event = events.first() else return []
-  if event.size > Size.max_items() { return none }  // Only a proof could hold such a name.
-  next = try @old_machine.next(old_state, event)
-  @rulebook.meaning(old_state, event) + try @translation_from(next, events[1..])
 }
 
 // The exit at this position could come just after the lead-in.

@@ -4,9 +4,9 @@
 // go on to do the same things, so they make one *group*, which is known by one of them, its leader.
 
 import ./components { Components, is_graph }
-import ./exploration { Visit }
-import ./machine { Machine, StateId }
-import ./rules { Rulebook }
+import ../exploration { Visit }
+import ../machine { Machine, StateId }
+import ../rules { Rulebook }
 
 pub type Openers {
   components: Components,

@@ -1,4 +1,5 @@
 // Works out which of a new state's exits each group of old states expects, once for each group.
+// gains.stet explains the terms.
 
 part of migrate
 
@@ -22,11 +23,11 @@ fn Table.answer(self, progress: Progress, lead_in: [Text]) -> read Spans? {
   (try @answers.get(lead_in[progress.done..])).get(progress.leader)
 }
 
-// Returns the positions of the exits that aren't expected, in order.
+// Returns the positions of the departures, in order.
 fn Comparison.look_up(self, edit table: Table, start: Progress, question: Question) -> List<Size> {
   proved require @is_within(start, question.lead_in) and @is_right_table(table, question.exits)
 
-  claim @is_right_table(table, question.exits) and @are_unexpected(result, start, question)
+  claim @is_right_table(table, question.exits) and @are_departures(result, start, question)
 
   if table.answer(start, question.lead_in) is none { @fill(edit table, start, question) }
   answer = table.answer(start, question.lead_in) else panic("the table has been filled")
@@ -43,7 +44,7 @@ fn Comparison.look_up(self, edit table: Table, start: Progress, question: Questi
   }
 
   var positions = missed + table.unmet
-  prove @are_unexpected(positions, start, question)
+  prove @are_departures(positions, start, question)
   positions.sort()
   positions
 }
@@ -57,6 +58,10 @@ fn Comparison.fill(self, edit table: Table, start: Progress, question: Question)
   lead_in = question.lead_in
   var outlooks = @unanswered(table, start, question)
   spec unsorted = outlooks
+
+  // An answer is made from those of its nexts, which have done more of the lead-in, or as much at a
+  // lower rank. Sorting is stable, so these two put each after its nexts. One `sort_by` on both
+  // keys would too, but is slower.
   outlooks.sort_by_int(outlook => @openers.rank(outlook.from.leader))
   outlooks.sort_by_int(outlook => -outlook.from.done)
   spec sorted = outlooks

@@ -1,3 +1,4 @@
+// Tests the search for gains from the inside. The public calls are tested in tests/.
 import ./tests/drawn { Arrow, Drawing, DrawnRule, Letter, event_names }
 import ./tests/samples { events, machine_of, rules_of }
 
@@ -51,7 +52,7 @@ test "a table answers as a plain search does, whatever it was asked before" (
       lead_in = letters[old_id % 3..].map(letter => event_names[letter])
       question = Question { lead_in, exits: new_machine.moves[0] }
       start = Progress { leader: comparison.openers.leader(old_id), done: 0 }
-      expect comparison.search(start, question, true, edit allowance)
+      expect comparison.plain_search(start, question, true, edit allowance)
         == comparison.look_up(edit table, start, question)
     }
   }
