@@ -24,7 +24,8 @@
 //    built.
 // 5. The expected exits are those of all the outlooks that can be reached. A *plain search*
 //    collects them and keeps nothing (plain_search.stet). A *table* keeps an answer for each
-//    progress, for later questions to share (tables.stet). They give the same answers.
+//    progress, for later questions to share (tables.stet). They give the same answers, and
+//    budget.stet chooses.
 //
 // components.stet finds the groups, spans.stet stores a table's answers, and lemmas.stet is all
 // proof.

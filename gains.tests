@@ -46,13 +46,13 @@ test "a table answers as a plain search does, whatever it was asked before" (
 
   migration = TranslatedMigration(old_machine, new_machine, rule_list)
   comparison = migration.comparison()
-  var table = Table(event_names.size), allowance = Size.max_items()
+  var table = Table(event_names.size), budget = Budget { allowance: Size.max_items() }
   for letters in lead_ins {
     for old_id in 0..old_machine.names.size {
       lead_in = letters[old_id % 3..].map(letter => event_names[letter])
       question = Question { lead_in, exits: new_machine.moves[0] }
       start = Progress { leader: comparison.openers.leader(old_id), done: 0 }
-      expect comparison.plain_search(start, question, true, edit allowance)
+      expect comparison.plain_search(start, question, edit budget)
         == comparison.look_up(edit table, start, question)
     }
   }

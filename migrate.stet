@@ -19,7 +19,7 @@ import ./gains/spans { Spans }
 
 part comparison, recent, translated
 part differences/listing, differences/one_pair, differences/without_rules
-part gains, gains/departures, gains/lead_ins, gains/lemmas
+part gains, gains/budget, gains/departures, gains/lead_ins, gains/lemmas
 part gains/outlooks, gains/plain_search, gains/tables
 
 pub type Machine = machine.Machine

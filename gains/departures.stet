@@ -5,23 +5,14 @@ part of migrate
 
 // What one listing of gains carries from each pair of states to the next.
 type Searches {
-  // How many more steps plain searches may take before any of them gives way to a table.
-  allowance: Size,
-  // How many more plain searches each lead-in and new state gets after that.
-  tries: Map<(List<Text>, StateId), Size> = Map(),
+  budget: Budget,
+  // There's one for each new state that has needed one.
   tables: Map<StateId, Table> = Map(),
 }
 
-// A table's answers can be large only if the new state has many exits. Then it's worth a second
-// plain search to do without one, since a difference is often just one dropped step away.
-fn tries_for(exit_count: Size) -> Size {
-  if exit_count > 8 { 2 } else { 1 }
-}
+fn Comparison.begin_searches(self) -> Searches { Searches { budget: @full_budget() } }
 
-// Calls that only look at a small part of the machines never pay for a table.
-fn Comparison.begin_searches(self) -> Searches { Searches { allowance: @exploration.visits.size } }
-
-// The new machine is in `new_id` after the lead-in.
+// Lists them in the new machine's order. That machine is in `new_id` after the lead-in.
 fn Comparison.departures(
   self,
   old_id: StateId,
@@ -42,8 +33,8 @@ fn Comparison.departures(
   exits = @new_machine.moves[new_id]
   question = Question { lead_in, exits }
   start = Progress { leader: @openers.leader(old_id), done: 0 }
-  has_try = searches.use_try(question, new_id)
-  positions = if @plain_search(start, question, has_try, edit searches.allowance) is some(found) {
+  searches.budget.begin(question, new_id)
+  positions = if @plain_search(start, question, edit searches.budget) is some(found) {
     found
   } else {
     edit table = searches.tables.get_or_insert_by(new_id, () => Table(exits.size))
@@ -62,22 +53,6 @@ fn Comparison.departures(
   }
 
   positions.map(position => exits.key_at(position))
-}
-
-fn Searches.use_try(edit self, question: Question, new_id: StateId) -> Bool {
-  edit left = @tries.get_or_insert((copy question.lead_in, new_id), tries_for(question.exits.size))
-  if left == 0 { return false }
-  left -= 1
-  true
-}
-
-// Roughly what it took to work out an outlook, including the events that came to nothing.
-fn Comparison.work_for(self, outlook: Outlook) -> Size {
-  proved require outlook.from.leader < @old_machine.names.size
-
-  leader = outlook.from.leader
-  listed = if @openers.group(leader) is some(group) { group.by_first.size } else { 0 }
-  1 + @old_machine.moves[leader].size + listed + outlook.expected.size + outlook.nexts.size
 }
 
 spec fn Comparison.are_departures(

@@ -3,14 +3,12 @@
 
 part of migrate
 
-// Returns the positions of the departures, or none if it's time for a table. A try
-// only covers skips, since different lead-ins can share what lies beyond another event.
+// Returns the positions of the departures among the exits, or none if the budget stops it first.
 fn Comparison.plain_search(
   self,
   start: Progress,
   question: Question,
-  has_try: Bool,
-  edit allowance: Size,
+  edit budget: Budget,
 ) -> List<Size>? {
   proved require @is_within(start, question.lead_in)
 
@@ -28,9 +26,9 @@ fn Comparison.plain_search(
 
     proof nothing_is_found_twice(self, found, question.lead_in)
     progress = found.key_at(at)
-    if allowance == 0 and not (has_try and progress.done == 0) { return none }
+    if not budget.allows(progress) { return none }
     outlook = @outlook(progress, question)
-    allowance -= min(allowance, @work_for(outlook))
+    budget.spend(@work_for(outlook))
     expected.extend(outlook.expected)
     found.extend(outlook.nexts)
     at += 1
