@@ -94,7 +94,7 @@ fn Exploration.expand(
         or @landings[target].has(new_machine.id_from(from_new, rulebook.meaning(old_state, done)))
     }
 
-    new_id = rulebook.new_id_after(new_machine, from_new, old_state, event)
+    new_id = rulebook.meaning_of(old_state, event).follow(new_machine, from_new)
     if not @landings[old_id].has(new_id) { @record(Visit { old_id, new_id, depth, parent, event }) }
   }
 }

@@ -183,8 +183,8 @@ fn Comparison.visits_beyond(self, indexes: Set<Size>, event: Str) -> Set<Size> {
 
     visit = @exploration.visits[index]
     old_id = @old_machine.next_id(visit.old_id, event) else continue
-    new_id =
-      @rulebook.new_id_after(@new_machine, visit.new_id, @old_machine.names[visit.old_id], event)
+    meaning = @rulebook.meaning_of(@old_machine.names[visit.old_id], event)
+    new_id = meaning.follow(@new_machine, visit.new_id)
     prove @next_visit(index, event) == @exploration.landings[old_id][new_id]
     found.add(@exploration.landings[old_id][new_id])
   }

@@ -38,6 +38,74 @@ BadRule is Shown {
   }
 }
 
+// The new events that an old one stands for. An event with no rule isn't put in a list of its own,
+// since that would copy its name at each use. These methods read either kind alike.
+pub type Meaning = by_rule([Text]) | itself(Str)
+
+pub inline fn Meaning.size(self) -> Size {
+  claim result == @events().size
+
+  match self {
+    :by_rule(events) => events.size
+    :itself(_) => 1
+  }
+}
+
+pub inline fn Meaning.event_at(self, at: Size) -> Str {
+  proved require at < @size()
+
+  claim result == @events()[at]
+
+  match self {
+    :by_rule(events) => events[at]
+    :itself(event) => event
+  }
+}
+
+pub inline fn Meaning.events_before(self, at: Size) -> [Text] {
+  proved require at < @size()
+
+  claim result == @events()[..at]
+
+  match self {
+    :by_rule(events) => events[..at]
+    :itself(_) => []
+  }
+}
+
+pub inline fn Meaning.first(self) -> Str? {
+  if @size() > 0 { @event_at(0) } else { none }
+}
+
+// Where these events take the new machine, or none if it refuses on the way.
+pub inline fn Meaning.follow(self, new_machine: Machine, new_id: StateId?) -> StateId? {
+  require (new_id else 0) < new_machine.names.size
+
+  claim result == new_machine.id_from(new_id, @events())
+
+  match self {
+    :by_rule(events) => new_machine.follow(new_id, events)
+    :itself(event) => new_machine.next_id(new_id, event)
+  }
+}
+
+// Whether it's the same as the run, as far as they both go.
+pub inline fn Meaning.agrees_with(self, run: [Text]) -> Bool {
+  claim result == (@events().is_prefix_of(run) or run.is_prefix_of(@events()))
+
+  match self {
+    :by_rule(events) => events.first_items(run.size) == run.first_items(events.size)
+    :itself(event) => run.is_empty() or run[0] == event
+  }
+}
+
+pub spec fn Meaning.events(self) -> [Text] {
+  match self {
+    :by_rule(events) => events
+    :itself(event) => [event]
+  }
+}
+
 pub type Rulebook {
   // For each old event, what it stands for in each state that has a rule, and in general at none.
   meanings: Map<Text, Map<Text?, List<Text>>>,
@@ -117,32 +185,23 @@ fn Rulebook.entry(self, state: Str?, event: Str) -> [Text]? {
   try (try @meanings.get(event)).get(state)
 }
 
-// What an event stands for when it leaves an old state, or none if no rule applies.
-pub fn Rulebook.rule_for(self, state: Str, event: Str) -> [Text]? {
+// What the rule for an event says when it leaves an old state, or none if no rule applies.
+pub inline fn Rulebook.rule_for(self, state: Str, event: Str) -> [Text]? {
   by_state = try @meanings.get(event)
   by_state.get(state) else try by_state.get(none)
 }
 
-pub spec fn Rulebook.meaning(self, state: Str, event: Str) -> [Text] {
-  @rule_for(state, event) else [event]
+// Returns what an event stands for when it leaves an old state, whether or not it has a rule.
+pub inline fn Rulebook.meaning_of(self, state: Str, event: Str) -> Meaning {
+  claim result.events() == @meaning(state, event)
+
+  if @is_empty() { return :itself(event) }  // This saves hashing the event.
+  :by_rule(@rule_for(state, event) else return :itself(event))
 }
 
-// Where the new machine goes when an event leaves an old state, or none if it refuses on the way.
-pub inline fn Rulebook.new_id_after(
-  self,
-  new_machine: Machine,
-  new_id: StateId?,
-  old_state: Str,
-  event: Str,
-) -> StateId? {
-  require (new_id else 0) < new_machine.names.size
-
-  claim result == new_machine.id_from(new_id, @meaning(old_state, event))
-
-  // This saves hashing the event twice.
-  if @is_empty() { return new_machine.next_id(new_id, event) }
-  meaning = @rule_for(old_state, event) else return new_machine.next_id(new_id, event)
-  new_machine.follow(new_id, meaning)
+// The definition that `meaning_of` has to meet, and that all the claims go by.
+pub spec fn Rulebook.meaning(self, state: Str, event: Str) -> [Text] {
+  @rule_for(state, event) else [event]
 }
 
 // What a history's events stand for, in order. Once the old machine has refused one, no rule

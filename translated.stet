@@ -127,9 +127,14 @@ pub fn TranslatedMigration.translate(self, history: [Text], old_state: Str? = no
     invariant translation == @comparison().translation(history[..at])
 
     proof refusal_is_final(@old_machine, history, at + 1)
-    translation.extend(
-      @findings.rulebook.rule_for(@old_machine.names[old_id], event) else history[at..at + 1]
-    )
+    meaning = @findings.rulebook.meaning_of(@old_machine.names[old_id], event)
+    spec before = translation
+    for done in 0..meaning.size() {
+      invariant translation == before + meaning.events()[..done]
+
+      translation.push(meaning.event_at(done))
+    }
+
     old_id = @old_machine.moves[old_id][event]
   }
 
@@ -173,12 +178,13 @@ pub fn TranslatedMigration.place(
     invariant @new_machine.id_after(@comparison().translation(history[..at])) == new_id
 
     proof refusal_is_final(@old_machine, history, at + 1)
-    meaning =
-      @findings.rulebook.rule_for(@old_machine.names[old_id], old_event) else history[at..at + 1]
-    for done, new_event in meaning {
-      invariant @new_machine.id_after(@comparison().translation(history[..at]) + meaning[..done])
-        == new_id
+    meaning = @findings.rulebook.meaning_of(@old_machine.names[old_id], old_event)
+    for done in 0..meaning.size() {
+      invariant @new_machine.id_after(
+        @comparison().translation(history[..at]) + meaning.events()[..done]
+      ) == new_id
 
+      new_event = meaning.event_at(done)
       new_id = @new_machine.moves[new_id].get(new_event) else {
         proof refusal_ends_the_case(@comparison(), history, at, done)
         new_state = @new_machine.names[new_id]

@@ -93,7 +93,7 @@ fn Comparison.losses_at(self, old_id: StateId, new_id: StateId) -> List<List<Tex
       _rest.has(done) or not @differs_at(:old_machine, old_id, new_id, [done]) or steps.has([done])
     }
 
-    if @rulebook.new_id_after(@new_machine, new_id, old_state, event) is none {
+    if @rulebook.meaning_of(old_state, event).follow(@new_machine, new_id) is none {
       steps.push([event])
     }
   }

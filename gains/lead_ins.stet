@@ -54,21 +54,17 @@ fn Comparison.lead_ins(self, old_id: StateId) -> Map<List<Text>, Set<Str>> {
     }
 
     proof meaning_is_begun(self, old_id, event)
-    meaning = @rulebook.rule_for(old_state, event) else {
-      firsts.put(event)
-      continue
-    }
-
+    meaning = @rulebook.meaning_of(old_state, event)
     firsts.put(meaning.first() else continue)
     spec before = runs
-    for size in 1..meaning.size {
+    for size in 1..meaning.size() {
       invariant @are_lead_ins(runs, old_state)
       invariant every run, _ in before { runs.has(run) }
-      invariant every shorter in 1..size { runs.has(meaning[..shorter]) }
+      invariant every shorter in 1..size { runs.has(meaning.events_before(shorter)) }
 
-      prove @old_machine.next(old_state, event) is not none
-        and @is_lead_in(old_state, meaning[..size])
-      runs.get_or_insert(meaning[..size], Set()).put(meaning[size])
+      lead_in = meaning.events_before(size)
+      prove @old_machine.next(old_state, event) is not none and @is_lead_in(old_state, lead_in)
+      runs.get_or_insert(lead_in, Set()).put(meaning.event_at(size))
     }
   }
 

@@ -96,16 +96,13 @@ fn find_lowest_ranks(
         }
       }
 
-      first = first_event(rulebook, old_machine.names[from], exits.key_at(position)) else continue
+      first =
+        rulebook.meaning_of(old_machine.names[from], exits.key_at(position)).first() else continue
       if edit ranks.get(first) is some(lowest) { lowest = min(lowest, found.rank(from)) }
     }
   }
 
   ranks
-}
-
-fn first_event(rulebook: Rulebook, state: Str, event: Str) -> Str? {
-  try (rulebook.rule_for(state, event) else return event).first()
 }
 
 fn find_skips(old_machine: Machine, rulebook: Rulebook) -> List<List<StateId>> {
@@ -126,7 +123,7 @@ fn find_skips(old_machine: Machine, rulebook: Rulebook) -> List<List<StateId>> {
           or targets.has(target)
       }
 
-      if rulebook.rule_for(old_machine.names[from], event) is some([]) { targets.push(to) }
+      if rulebook.meaning_of(old_machine.names[from], event).size() == 0 { targets.push(to) }
     }
 
     skips.push(targets)
@@ -163,13 +160,12 @@ fn find_groups(old_machine: Machine, rulebook: Rulebook, found: Components) -> L
       opener = Opener { from, position }
       event = exits.key_at(position)
       to = exits.value_at(position)
-      rule = rulebook.rule_for(old_machine.names[from], event)
-      if rule is none and from == leader { continue }
+      meaning = rulebook.meaning_of(old_machine.names[from], event)
+      if meaning is :itself(_) and from == leader { continue }
       if groups[leader] is none { groups[leader] = Group {} }
       edit group = groups[leader] else panic("it was just added")
-      first: Str? = if rule is some(meaning) { meaning.first() } else { event }
-      if first is some(new_event) {
-        group.by_first.get_or_insert(new_event, []).push(opener)
+      if meaning.first() is some(first) {
+        group.by_first.get_or_insert(first, []).push(opener)
       } else if found.leader(to) != leader {
         group.skips_to.add(found.leader(to))
       }

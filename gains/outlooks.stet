@@ -79,7 +79,7 @@ fn Comparison.openers_of(self, leader: StateId, first: Str) -> List<Opener> {
   }
 
   if @old_machine.moves[leader].position(first) is some(position)
-      and @rulebook.rule_for(@old_machine.names[leader], first) is none {
+      and @rulebook.meaning_of(@old_machine.names[leader], first) is :itself(_) {
     found.push(Opener { from: leader, position })
   }
 
@@ -106,7 +106,9 @@ fn Comparison.first_events(self, leader: StateId, exits: Map<Text, StateId>) -> 
     }
 
     position = exits.position(event) else continue
-    if @rulebook.rule_for(@old_machine.names[leader], event) is none { positions.push(position) }
+    if @rulebook.meaning_of(@old_machine.names[leader], event) is :itself(_) {
+      positions.push(position)
+    }
   }
 
   if @openers.group(leader) is some(group) {
@@ -140,16 +142,15 @@ fn Comparison.take_in(self, opener: Opener, question: Question, edit outlook: Ou
   moves = @old_machine.moves[opener.from]
   done = outlook.from.done
   rest = question.lead_in[done..]
-  meaning = @rulebook.rule_for(@old_machine.names[opener.from], moves.key_at(opener.position))
-    else rest[..1]
-  if meaning.first_items(rest.size) != rest.first_items(meaning.size) { return }
-  if meaning.get(rest.size) is some(event) {
-    position = question.exits.position(event) else return
+  meaning = @rulebook.meaning_of(@old_machine.names[opener.from], moves.key_at(opener.position))
+  if not meaning.agrees_with(rest) { return }
+  if meaning.size() > rest.size {
+    position = question.exits.position(meaning.event_at(rest.size)) else return
     proof opener_begins(self, opener, outlook.from.leader, rest + [question.exits.key_at(position)])
     outlook.expected.push(position)
   } else {
     leader = @openers.leader(moves.value_at(opener.position))
-    next = Progress { leader, done: done + meaning.size }
+    next = Progress { leader, done: done + meaning.size() }
     proof opener_is_an_advance(self, opener, outlook.from, next, question)
     outlook.nexts.push(next)
   }
