@@ -69,15 +69,7 @@ pub fn Migration.differences(self, allowed_by: Version, limit: Size? = none) -> 
           and every listed in found { listed.events.size <= other.events.size })
     }
   } by {
-    size = other.events.size - 1
-    translated = TranslatedDifference {
-      history: other.events[..size],
-      step: other.events[size..],
-      old_state: other.old_state,
-      new_state: other.new_state,
-    }
-
-    both_forms_agree(self, allowed_by, other, translated)
+    translated = translated_form(self, allowed_by, other)
     prove accounts_for(all, limit, translated)
     if all.find_where(listed => listed.represents(translated)) is some(at) {
       prove represents(found[at], other)
@@ -154,6 +146,29 @@ proof fn both_forms_agree(
     prove migration.new_machine.id_after(difference.events)
       == migration.new_machine.next_id(migration.new_machine.id_after(history), step[0])
   }
+}
+
+// Splits a real difference's sequence into its history and its step.
+internal spec fn translated_form(
+  migration: Migration,
+  allowed_by: Version,
+  difference: Difference,
+) -> TranslatedDifference {
+  require migration.is_real(allowed_by, difference)
+
+  claim is_same_as(difference, result) and result.step.size == 1
+  claim migration.comparison().is_difference(allowed_by, result)
+
+  size = difference.events.size - 1
+  translated = TranslatedDifference {
+    history: difference.events[..size],
+    step: difference.events[size..],
+    old_state: difference.old_state,
+    new_state: difference.new_state,
+  }
+
+  proof both_forms_agree(migration, allowed_by, difference, translated)
+  translated
 }
 
 // Cuts a sequence that only one machine allows just after the event that the other refuses.
