@@ -119,7 +119,8 @@ fn Comparison.add_gains(
   }
 }
 
-// Old events, with no limit on how many.
+// Old events. An `any` over a plain List would only cover those that fit in memory, and the proofs
+// make a future longer by an event at a time. A list in a spec type has no limit.
 internal spec data Future { events: List<Text> }
 
 // The run begins the translation of something that the old machine allows from this state.

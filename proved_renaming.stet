@@ -2,8 +2,8 @@
 // this.
 import ./machine { has_conflict, is_dead_end }
 import ./migrate {
-  Comparison, Future, Machine, Migration, Rule, Transition, TranslatedDifference,
-  TranslatedMigration, Version, Difference, translated_form,
+  Comparison, Difference, Future, Machine, Migration, Rule, Transition, TranslatedDifference,
+  TranslatedMigration, Version, one_future_is_enough, translated_form,
 }
 import ./rules { are_valid, meaning_by }
 
@@ -275,9 +275,10 @@ proof fn nothing_differs(
         comparison.could_begin(difference.old_state, difference.step)
       }
     } by {
-      prove comparison.begins(
+      one_future_is_enough(
+        comparison,
         difference.old_state,
-        Future { events: [event] }.events,
+        Future { events: [event] },
         difference.step,
       )
     }

@@ -165,7 +165,7 @@ proof fn no_rule_leaves_only_exits(
   if step.size == 1 {
     event = step[0]
     if comparison.old_machine.moves[old_id].has(event) {
-      prove comparison.begins(old_state, Future { events: step }.events, step)
+      one_future_is_enough(comparison, old_state, Future { events: step }, step)
     }
   }
 }

@@ -174,6 +174,8 @@ pub spec fn Components.is_right_about(self, edges: [List<Size>], node: Size) -> 
     and every to in edges[node] { @leader(to) == leader or @rank(to) < @rank(node) }
 }
 
+// An `any` over a plain Int would only cover 64 bits, and joining paths adds their lengths. An Int
+// in a spec type has no limit.
 pub spec data PathLength { count: Int }
 
 pub spec fn leads_to(edges: [List<Size>], from: Size, to: Size) -> Bool {
@@ -283,12 +285,19 @@ proof fn lengths_add_up(edges: [List<Size>], a: Size, b: Size, c: Size, first: I
   }
 }
 
+// The prover only tries the lengths that a proof mentions, so this is how a proof gives it one.
+proof fn one_path_is_enough(edges: [List<Size>], from: Size, to: Size, length: PathLength) {
+  require leads_within(edges, from, to, length.count)
+
+  claim leads_to(edges, from, to)
+}
+
 proof fn edges_are_paths(edges: [List<Size>], node: Size) {
   require node < edges.size
 
   claim leads_to(edges, node, node)
 
   claim every to in edges[node] { leads_to(edges, node, to) } by {
-    prove leads_within(edges, node, to, PathLength { count: 1 }.count)
+    one_path_is_enough(edges, node, to, PathLength { count: 1 })
   }
 }

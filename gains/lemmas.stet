@@ -2,6 +2,18 @@
 
 part of migrate
 
+// The prover only tries the futures that a proof mentions, so this is how a proof gives it one.
+internal proof fn one_future_is_enough(
+  comparison: Comparison,
+  old_state: Str,
+  future: Future,
+  run: [Text],
+) {
+  require comparison.begins(old_state, future.events, run)
+
+  claim comparison.could_begin(old_state, run)
+}
+
 // A run is begun if an event's translation covers it, or takes it to where the rest is begun.
 proof fn beginning_carries_back(
   comparison: Comparison,
@@ -17,7 +29,7 @@ proof fn beginning_carries_back(
   spec meaning = comparison.rulebook.meaning(names[from], event)
 
   claim if run.is_prefix_of(meaning) { comparison.could_begin(names[from], run) } by {
-    prove comparison.begins(names[from], Future { events: [event] }.events, run)
+    one_future_is_enough(comparison, names[from], Future { events: [event] }, run)
   }
 
   claim if meaning.is_prefix_of(run) and comparison.could_begin(names[to], run[meaning.size..]) {
@@ -28,8 +40,7 @@ proof fn beginning_carries_back(
         comparison.could_begin(names[from], run)
       }
     } by {
-      longer = Future { events: [event] + future.events }
-      prove comparison.begins(names[from], longer.events, run)
+      one_future_is_enough(comparison, names[from], Future { events: [event] + future.events }, run)
     }
   }
 }
@@ -341,7 +352,7 @@ proof fn future_is_explained(
     prove comparison.takes_in(outlook, opener, question)
     if meaning.size <= rest.size {
       left = question.lead_in[outlook.from.done + meaning.size..] + [last]
-      prove comparison.begins(old_machine.names[to], Future { events: events[1..] }.events, left)
+      one_future_is_enough(comparison, old_machine.names[to], Future { events: events[1..] }, left)
       leader_begins_alike(comparison, to, left)
       if meaning.size == 0 and comparison.openers.leader(to) == outlook.from.leader {
         future_is_explained(comparison, outlook, question, position, to, events[1..])
