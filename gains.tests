@@ -36,8 +36,8 @@ test "a table answers as a plain search does, whatever it was asked before" (
   drawn_rules: [DrawnRule; 4],
   lead_ins: [[Letter; 2]; 6],
 ) {
-  drawing = Drawing { naming: 0, start: 0, arrows: copy arrows[..] }.made_valid()
-  old_machine = drawing.rules().machine()
+  drawing = Drawing.of(arrows).made_valid()
+  old_machine = drawing.blueprint().machine()
   new_machine = Machine("s", event_names.map(event => Transition("s", event, "s")))
   var rule_list = List<Rule>()
   for i, event in old_machine.events().keys() {

@@ -17,8 +17,8 @@ test "going backward agrees with going forward from every state" (
   arrows: [Arrow; 16],
   letters: [Letter; 4],
 ) {
-  drawing = Drawing { naming: 0, start: 0, arrows: copy arrows[..] }
-  machine = drawing.made_valid().rules().machine()
+  drawing = Drawing.of(arrows)
+  machine = drawing.made_valid().blueprint().machine()
   ids = Set.of(machine.ids.values())
   for size in 0..=letters.size {
     run = letters[..size].map(letter => event_names[letter])

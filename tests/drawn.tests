@@ -16,11 +16,16 @@ pub type Naming = Int where 0 <= it <= 6
 pub data Arrow { from: Slot, event: Letter, to: Slot }
 pub data Drawing { naming: Naming, start: Slot, arrows: List<Arrow> }
 
-// What a machine is built from.
-pub data Rules { start: Text, transitions: List<Transition> }
+// A drawn list is often short. For a busier machine, draw an array of arrows and pass it here.
+pub fn Drawing.of(arrows: [Arrow], naming: Naming = 0) -> Drawing {
+  Drawing { naming, start: arrows[0].from, arrows }
+}
 
-pub fn Drawing.rules(self) -> Rules {
-  Rules {
+// What a machine is built from.
+pub data Blueprint { start: Text, transitions: List<Transition> }
+
+pub fn Drawing.blueprint(self) -> Blueprint {
+  Blueprint {
     start: @name_of(@start),
     transitions: @arrows.map(arrow => Transition {
       from: @name_of(arrow.from),
@@ -34,10 +39,10 @@ pub fn Drawing.name_of(self, slot: Slot) -> Text {
   state_names[(@naming + slot) % state_names.size]
 }
 
-pub fn Rules.machine(self) -> Machine { Machine(@start, @transitions) }
+pub fn Blueprint.machine(self) -> Machine { Machine(@start, @transitions) }
 
 // The model of a machine: it searches the list for the first transition that fits.
-pub fn Rules.after(self, state: Text?, event: Str) -> Text? {
+pub fn Blueprint.next(self, state: Text?, event: Str) -> Text? {
   (try @transitions.first_where(t => t.from == state and t.event == event)).to
 }
 

@@ -1,22 +1,22 @@
 // Compares the package with a slow model, which tries sequences of events and looks each step up in
 // the list of transitions. The model calls nothing of the package's.
 import migrate { Difference, Mapping, Migration, Refusal, Rule, Transition, UnknownState, Version }
-import ./drawn { Arrow, Drawing, Naming, Rules, event_names, state_names }
+import ./drawn { Arrow, Drawing, Naming, Blueprint, event_names, state_names }
 
 // The events that a state allows, in the order in which they were first listed.
-pub fn events_from(rules: Rules, state: Text?) -> List<Text> {
+pub fn events_from(blueprint: Blueprint, state: Text?) -> List<Text> {
   var events = List<Text>()
-  for t in rules.transitions {
+  for t in blueprint.transitions {
     if t.from == state { events.push_unique(t.event) }
   }
 
   events
 }
 
-pub fn first_refusal(rules: Rules, history: [Text]) -> Refusal? {
-  var state = rules.start
+pub fn first_refusal(blueprint: Blueprint, history: [Text]) -> Refusal? {
+  var state = blueprint.start
   for at, event in history {
-    state = rules.after(state, event) else return Refusal { at, state, event }
+    state = blueprint.next(state, event) else return Refusal { at, state, event }
   }
 
   none
@@ -30,9 +30,9 @@ pub fn meaning_of(rule_list: [Rule], state: Text?, event: Text) -> List<Text> {
   rule.stands_for
 }
 
-pub fn after_all(rules: Rules, state: Text?, events: [Text]) -> Text? {
+pub fn after_all(blueprint: Blueprint, state: Text?, events: [Text]) -> Text? {
   var reached = state
-  for event in events { reached = rules.after(reached, event) }
+  for event in events { reached = blueprint.next(reached, event) }
   reached
 }
 
@@ -42,15 +42,13 @@ pub data Run { history: List<Text>, old_state: Text?, new_state: Text? }
 // too far. Past that depth, only the first history to reach each pair of states is continued. The
 // shortest come first, and ties follow the old machine's list.
 pub fn all_runs(
-  old_rules: Rules,
-  new_rules: Rules,
+  before: Blueprint,
+  after: Blueprint,
   alphabet: [Text],
   depth: Size,
   rule_list: [Rule] = [],
 ) -> List<Run> {
-  var runs: List<Run> = [
-    Run { history: [], old_state: old_rules.start, new_state: new_rules.start },
-  ]
+  var runs: List<Run> = [Run { history: [], old_state: before.start, new_state: after.start }]
   var seen = Set<(Text?, Text?)>(), at = 0
   while at < runs.size {
     run = runs[at]
@@ -58,13 +56,13 @@ pub fn all_runs(
     is_first = seen.add((run.old_state, run.new_state))
     if run.old_state is none or (run.history.size >= depth and not is_first) { continue }
 
-    var events = events_from(old_rules, run.old_state)
+    var events = events_from(before, run.old_state)
     for event in alphabet { events.push_unique(event) }
     for event in events {
       runs.push(Run {
         history: run.history + [event],
-        old_state: old_rules.after(run.old_state, event),
-        new_state: after_all(new_rules, run.new_state, meaning_of(rule_list, run.old_state, event)),
+        old_state: before.next(run.old_state, event),
+        new_state: after_all(after, run.new_state, meaning_of(rule_list, run.old_state, event)),
       })
     }
   }
@@ -85,8 +83,8 @@ pub fn expected_mapping(runs: [Run], state: Text) -> Mapping {
 
 fn expected_differences(
   runs: [Run],
-  allower: Rules,
-  refuser: Rules,
+  allower: Blueprint,
+  refuser: Blueprint,
   allowed_by: Version,
 ) -> List<Difference> {
   var found = List<Difference>(), seen = Set<(Text, Text)>()
@@ -101,7 +99,7 @@ fn expected_differences(
     }
 
     for event in events_from(allower, allowing) {
-      if refuser.after(refusing, event) is none {
+      if refuser.next(refusing, event) is none {
         found.push(Difference { events: run.history + [event], old_state, new_state })
       }
     }
@@ -118,8 +116,8 @@ fn check_differences(migration: Migration, allowed_by: Version, expected: [Diffe
 }
 
 // The name may or may not be one of the old machine's.
-fn check_state(migration: Migration, old_rules: Rules, runs: [Run], state: Text) {
-  if state == old_rules.start or old_rules.transitions.any(t => t.from == state or t.to == state) {
+fn check_state(migration: Migration, before: Blueprint, runs: [Run], state: Text) {
+  if state == before.start or before.transitions.any(t => t.from == state or t.to == state) {
     expect migration.mapping(state) == expected_mapping(runs, state)
   } else {
     expect migration.mapping(state) fails UnknownState(unknown) and unknown.name == state
@@ -133,10 +131,16 @@ fn check_state(migration: Migration, old_rules: Rules, runs: [Run], state: Text)
   }
 }
 
-fn check_case(migration: Migration, old_rules: Rules, new_rules: Rules, run: Run, recorded: Text?) {
+fn check_case(
+  migration: Migration,
+  before: Blueprint,
+  after: Blueprint,
+  run: Run,
+  recorded: Text?,
+) {
   if run.old_state is none {
     expect migration.place(run.history, recorded) fails :impossible_history(refusal)
-      and refusal == first_refusal(old_rules, run.history)
+      and refusal == first_refusal(before, run.history)
   } else if recorded is not none and recorded != run.old_state {
     expect migration.place(run.history, recorded) fails :history_ends_elsewhere(state)
       and state == run.old_state
@@ -144,26 +148,26 @@ fn check_case(migration: Migration, old_rules: Rules, new_rules: Rules, run: Run
     expect migration.place(run.history, recorded) == :placed(state)
   } else {
     expect migration.place(run.history, recorded) is :refused(refusal)
-      and refusal == first_refusal(new_rules, run.history)
+      and refusal == first_refusal(after, run.history)
   }
 }
 
-fn check_every_answer(old_rules: Rules, new_rules: Rules, alphabet: [Text], depth: Size) {
-  migration = Migration(old_rules.machine(), new_rules.machine())
-  runs = all_runs(old_rules, new_rules, alphabet, depth)
+fn check_every_answer(before: Blueprint, after: Blueprint, alphabet: [Text], depth: Size) {
+  migration = Migration(before.machine(), after.machine())
+  runs = all_runs(before, after, alphabet, depth)
 
-  lost = expected_differences(runs, old_rules, new_rules, :old_machine)
-  gained = expected_differences(runs, new_rules, old_rules, :new_machine)
+  lost = expected_differences(runs, before, after, :old_machine)
+  gained = expected_differences(runs, after, before, :new_machine)
   check_differences(migration, :old_machine, lost)
   check_differences(migration, :new_machine, gained)
   expect migration.has_same_behavior() == (lost.is_empty() and gained.is_empty())
 
-  for state in state_names { check_state(migration, old_rules, runs, state) }
+  for state in state_names { check_state(migration, before, runs, state) }
 
   // A case's record has no state, the right one, or one that's usually wrong.
   for i, run in runs {
     records: List<Text?> = [none, run.old_state, state_names[i % state_names.size]]
-    for recorded in records { check_case(migration, old_rules, new_rules, run, recorded) }
+    for recorded in records { check_case(migration, before, after, run, recorded) }
   }
 }
 
@@ -172,7 +176,7 @@ type Target = Int where 0 <= it <= 3
 // Three states and two events, with one target for each, where 3 means that it's refused.
 type Sketch = [Target; 6]
 
-fn rules_of(sketch: Sketch) -> Rules {
+fn blueprint_of(sketch: Sketch) -> Blueprint {
   var transitions = List<Transition>()
   for i, target in sketch {
     if target < 3 {
@@ -184,19 +188,24 @@ fn rules_of(sketch: Sketch) -> Rules {
     }
   }
 
-  Rules { start: transitions.first()?.from else state_names[0], transitions }
+  Blueprint { start: transitions.first()?.from else state_names[0], transitions }
 }
 
 test "every answer agrees with trying all histories" (old_sketch: Sketch, new_sketch: Sketch) {
   // There are at most 3 * 4 pairs of an old state and an outcome, so each is reached within 11
   // events.
-  check_every_answer(rules_of(old_sketch), rules_of(new_sketch), event_names[..2], depth: 11)
+  check_every_answer(
+    blueprint_of(old_sketch),
+    blueprint_of(new_sketch),
+    event_names[..2],
+    depth: 11,
+  )
 }
 
 fn check_drawings(old_drawing: Drawing, new_drawing: Drawing) {
-  old_rules = old_drawing.made_valid().rules()
-  new_rules = new_drawing.made_valid().rules()
-  check_every_answer(old_rules, new_rules, event_names, depth: 3)
+  before = old_drawing.made_valid().blueprint()
+  after = new_drawing.made_valid().blueprint()
+  check_every_answer(before, after, event_names, depth: 3)
 }
 
 test "every answer agrees with the model for unrelated machines" (a: Drawing, b: Drawing) {

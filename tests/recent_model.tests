@@ -9,7 +9,7 @@ fn replay(model: Model, history: [Text]) -> Run {
   var old_state: Text? = model.before.start, new_state: Text? = model.after.start
   for event in history {
     new_state = after_all(model.after, new_state, meaning_of(model.rule_list, old_state, event))
-    old_state = model.before.after(old_state, event)
+    old_state = model.before.next(old_state, event)
   }
 
   Run { history, old_state, new_state }
@@ -61,8 +61,8 @@ fn check_records(
 
 // Checks the answers with no rules, and then with those of the drawn rules that are good.
 fn check_drawings(old_drawing: Drawing, new_drawing: Drawing, drawn_rules: [DrawnRule]) {
-  before = old_drawing.made_valid().rules()
-  after = new_drawing.made_valid().rules()
+  before = old_drawing.made_valid().blueprint()
+  after = new_drawing.made_valid().blueprint()
   var model = Model { before, after, rule_list: [] }
   plain = Migration(before.machine(), after.machine())
   check_records(model, (recent, state) => plain.place_by_recent(recent, state))
@@ -91,9 +91,5 @@ test "placing by recent events agrees with the model for busy machines" (
   naming: Naming,
   drawn_rules: [DrawnRule; 5],
 ) {
-  check_drawings(
-    Drawing { naming: 0, start: old_arrows[0].from, arrows: copy old_arrows[..] },
-    Drawing { naming, start: new_arrows[0].from, arrows: copy new_arrows[..] },
-    drawn_rules,
-  )
+  check_drawings(Drawing.of(old_arrows), Drawing.of(new_arrows, naming), drawn_rules)
 }

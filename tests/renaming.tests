@@ -20,7 +20,7 @@ test "a machine under other names, listed in another order, is no change" (
 ) {
   before = drawing.made_valid()
   after = Drawing { naming, start: before.start, arrows: before.arrows.reversed() }
-  migration = Migration(before.rules().machine(), after.rules().machine())
+  migration = Migration(before.blueprint().machine(), after.blueprint().machine())
   expect migration.has_same_behavior()
   for version in Version.all { expect migration.differences(version) == [] }
 
@@ -47,7 +47,8 @@ test "renaming the events too is no change, given a rule for each" (
     )
   )
 
-  migration = TranslatedMigration(before.rules().machine(), after.rules().machine(), rule_list)
+  migration =
+    TranslatedMigration(before.blueprint().machine(), after.blueprint().machine(), rule_list)
   expect migration.has_same_behavior()
   for slot in reachable_in(before) {
     expect migration.mapping(before.name_of(slot)) == :one(after.name_of(slot))

@@ -3,12 +3,12 @@
 import migrate {
   BadRule, Rule, RuleProblem, TranslatedDifference, TranslatedMigration, TranslatedRefusal, Version,
 }
-import ./drawn { Arrow, Drawing, DrawnRule, Letter, Naming, Rules, event_names, state_names }
+import ./drawn { Arrow, Drawing, DrawnRule, Letter, Naming, Blueprint, event_names, state_names }
 import ./model {
   Run, after_all, all_runs, events_from, expected_mapping, first_refusal, meaning_of,
 }
 
-pub data Model { before: Rules, after: Rules, rule_list: List<Rule> }
+pub data Model { before: Blueprint, after: Blueprint, rule_list: List<Rule> }
 
 // Why a rule can't be added to the list.
 pub fn Model.problem_with(self, rule: Rule) -> RuleProblem? {
@@ -163,8 +163,8 @@ fn Model.check_every_answer(self) {
 
 // Each rule has to be accepted or refused as the model says. The answers are for those it accepts.
 fn check_drawings(old_drawing: Drawing, new_drawing: Drawing, drawn_rules: [DrawnRule]) {
-  before = old_drawing.made_valid().rules()
-  after = new_drawing.made_valid().rules()
+  before = old_drawing.made_valid().blueprint()
+  after = new_drawing.made_valid().blueprint()
   rule_list = drawn_rules.map(drawn => drawn.rule(old_drawing))
   var model = Model { before, after, rule_list: [] }
   for at, rule in rule_list {
@@ -198,11 +198,7 @@ test "every answer by rules agrees with the model for busy machines" (
   naming: Naming,
   drawn_rules: [DrawnRule; 5],
 ) {
-  check_drawings(
-    Drawing { naming: 0, start: old_arrows[0].from, arrows: copy old_arrows[..] },
-    Drawing { naming, start: new_arrows[0].from, arrows: copy new_arrows[..] },
-    drawn_rules,
-  )
+  check_drawings(Drawing.of(old_arrows), Drawing.of(new_arrows, naming), drawn_rules)
 }
 
 // Half of the events are dropped, so most of these have states that lead to each other by them.
@@ -212,8 +208,8 @@ test "every answer by rules agrees with the model when many events are dropped" 
   drawn_rules: [DrawnRule; 4],
 ) {
   check_drawings(
-    Drawing { naming: 0, start: old_arrows[0].from, arrows: copy old_arrows[..] },
-    Drawing { naming: 0, start: new_arrows[0].from, arrows: copy new_arrows[..] },
+    Drawing.of(old_arrows),
+    Drawing.of(new_arrows),
     List.filled_by(2, i => DrawnRule { event: Letter(i), state: none, letters: [0; 3], size: 0 })
       + drawn_rules[..],
   )
