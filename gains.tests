@@ -1,5 +1,5 @@
 // Tests the search for gains from the inside. The public calls are tested in tests/.
-import ./tests/drawn { Arrow, Drawing, DrawnRule, Letter, event_names }
+import ./tests/drawn { Arrow, Drawing, DrawnRule, Letter, build, event_names }
 import ./tests/samples { events, machine_of, rules_of }
 
 // Whether the old machine could begin the run from its start.
@@ -37,7 +37,7 @@ test "a table answers as a plain search does, whatever it was asked before" (
   lead_ins: [[Letter; 2]; 6],
 ) {
   drawing = Drawing.of(arrows).made_valid()
-  old_machine = drawing.blueprint().machine()
+  old_machine = build(drawing.blueprint())
   new_machine = Machine("s", event_names.map(event => Transition("s", event, "s")))
   var rule_list = List<Rule>()
   for i, event in old_machine.events().keys() {

@@ -1,4 +1,4 @@
-import ./tests/drawn { Arrow, Drawing, Letter, event_names }
+import ./tests/drawn { Arrow, Drawing, Letter, build, event_names }
 import ./tests/samples { events, machine_of }
 
 fn origin_names(machine: Machine, run: Str, state: Str) -> List<Text> {
@@ -18,7 +18,7 @@ test "going backward agrees with going forward from every state" (
   letters: [Letter; 4],
 ) {
   drawing = Drawing.of(arrows)
-  machine = drawing.made_valid().blueprint().machine()
+  machine = build(drawing.made_valid().blueprint())
   ids = Set.of(machine.ids.values())
   for size in 0..=letters.size {
     run = letters[..size].map(letter => event_names[letter])

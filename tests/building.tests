@@ -1,5 +1,5 @@
 import migrate { Ambiguous, DeadEndStart }
-import ./drawn { Drawing, event_names, state_names }
+import ./drawn { Drawing, build, event_names, state_names }
 
 test "any list of transitions is followed, or blamed on its first contradiction or its start" (
   drawing: Drawing,
@@ -7,13 +7,13 @@ test "any list of transitions is followed, or blamed on its first contradiction 
   blueprint = drawing.blueprint()
   if blueprint.transitions.first_where(t => blueprint.next(t.from, t.event) != t.to)
       is some(wrong) {
-    expect blueprint.machine() fails Ambiguous { state: wrong.from, event: wrong.event }
+    expect build(blueprint) fails Ambiguous { state: wrong.from, event: wrong.event }
     return
   }
 
   if not blueprint.transitions.is_empty()
       and blueprint.transitions.all(t => t.from != blueprint.start) {
-    expect blueprint.machine() fails DeadEndStart { name: blueprint.start }
+    expect build(blueprint) fails DeadEndStart { name: blueprint.start }
     return
   }
 
@@ -23,7 +23,7 @@ test "any list of transitions is followed, or blamed on its first contradiction 
     mentioned.push_unique(t.to)
   }
 
-  machine = blueprint.machine()
+  machine = build(blueprint)
   expect machine.start() == blueprint.start and machine.states() == mentioned
   for state in state_names {
     for event in event_names {

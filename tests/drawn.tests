@@ -2,6 +2,7 @@
 // of transitions, and have few enough states that transitions often repeat or contradict each
 // other.
 import migrate { Machine, Rule, Transition }
+import ./model { Blueprint, Model }
 
 // Neither list is in order, and some names differ only by case or by a space.
 pub const state_names: List<Text> = ["m", "a", "", "z", "A", "é", "a "]
@@ -21,9 +22,6 @@ pub fn Drawing.of(arrows: [Arrow], naming: Naming = 0) -> Drawing {
   Drawing { naming, start: arrows[0].from, arrows }
 }
 
-// What a machine is built from.
-pub data Blueprint { start: Text, transitions: List<Transition> }
-
 pub fn Drawing.blueprint(self) -> Blueprint {
   Blueprint {
     start: @name_of(@start),
@@ -39,12 +37,7 @@ pub fn Drawing.name_of(self, slot: Slot) -> Text {
   state_names[(@naming + slot) % state_names.size]
 }
 
-pub fn Blueprint.machine(self) -> Machine { Machine(@start, @transitions) }
-
-// The model of a machine: it searches the list for the first transition that fits.
-pub fn Blueprint.next(self, state: Text?, event: Str) -> Text? {
-  (try @transitions.first_where(t => t.from == state and t.event == event)).to
-}
+pub fn build(blueprint: Blueprint) -> Machine { Machine(blueprint.start, blueprint.transitions) }
 
 // Leaves out each arrow that contradicts an earlier one. Repeats stay. If no arrow leaves the
 // start, it starts where the first one does.
@@ -67,5 +60,43 @@ pub fn DrawnRule.rule(self, old_drawing: Drawing) -> Rule {
     event: event_names[@event],
     stands_for: @letters[..@size].map(letter => event_names[letter]),
     state: @state.map(slot => old_drawing.name_of(slot)),
+  }
+}
+
+// Draw its fields as parameters of their own. If a whole one is drawn, its lists tend to be
+// shorter.
+pub data DrawnRevision { before: Drawing, after: Drawing, drawn_rules: List<DrawnRule> }
+
+// Some of these may be bad.
+pub fn DrawnRevision.rules(self) -> List<Rule> { @drawn_rules.map(drawn => drawn.rule(@before)) }
+
+// It has the machines once they're made valid, and just the good rules.
+pub fn DrawnRevision.model(self) -> Model {
+  var model = Model {
+    before: @before.made_valid().blueprint(),
+    after: @after.made_valid().blueprint(),
+  }
+
+  for rule in @rules() {
+    if model.problem_with(rule) is none { model.rules.push(rule) }
+  }
+
+  model
+}
+
+// These have enough arrows that most rules are accepted, most translations get somewhere, and most
+// states have several outcomes.
+pub data BusyRevision {
+  old_arrows: [Arrow; 12],
+  new_arrows: [Arrow; 24],
+  naming: Naming,
+  drawn_rules: [DrawnRule; 5],
+}
+
+pub fn BusyRevision.revision(self) -> DrawnRevision {
+  DrawnRevision {
+    before: Drawing.of(@old_arrows),
+    after: Drawing.of(@new_arrows, @naming),
+    drawn_rules: @drawn_rules[..],
   }
 }

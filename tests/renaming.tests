@@ -1,7 +1,7 @@
 // proved.stet proves this for whatever meets its own definition of a renaming. These are made
 // without that definition, and are put through the calls that a user makes.
 import migrate { Migration, Rule, TranslatedMigration, Version }
-import ./drawn { Arrow, Drawing, Letter, Naming, Slot, event_names }
+import ./drawn { Arrow, Drawing, Letter, Naming, Slot, build, event_names }
 
 fn reachable_in(drawing: Drawing) -> Set<Slot> {
   var reachable = Set.of([drawing.start])
@@ -20,7 +20,7 @@ test "a machine under other names, listed in another order, is no change" (
 ) {
   before = drawing.made_valid()
   after = Drawing { naming, start: before.start, arrows: before.arrows.reversed() }
-  migration = Migration(before.blueprint().machine(), after.blueprint().machine())
+  migration = Migration(build(before.blueprint()), build(after.blueprint()))
   expect migration.has_same_behavior()
   for version in Version.all { expect migration.differences(version) == [] }
 
@@ -47,8 +47,7 @@ test "renaming the events too is no change, given a rule for each" (
     )
   )
 
-  migration =
-    TranslatedMigration(before.blueprint().machine(), after.blueprint().machine(), rule_list)
+  migration = TranslatedMigration(build(before.blueprint()), build(after.blueprint()), rule_list)
   expect migration.has_same_behavior()
   for slot in reachable_in(before) {
     expect migration.mapping(before.name_of(slot)) == :one(after.name_of(slot))
