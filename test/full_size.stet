@@ -1,6 +1,6 @@
-// Compares the largest revisions that README.md gives times for, in a built program.
+// Compares the largest revisions that drop events, in a built program.
 import migrate { TranslatedMigration }
-import ../tests/revisions { checklist, counters, flattened, menu, skips }
+import ../tests/large { chain_then_pay, checklist, counters, flattened, menu }
 
 // Each takes at most a few seconds. This leaves room for a slow machine.
 const time_limit = 45s
@@ -19,7 +19,7 @@ fn main() {
   check("menu", flattened(menu(4, 15)).migration(), 0)
   check("counters", flattened(counters(1_000)).migration(), 0)
   check("checklist", flattened(checklist(13)).with_cancel().migration(), 8_192)
-  check("chain", flattened(skips(1_000_000)).with_cancel().migration(), 500, limit: 500)
+  check("chain", flattened(chain_then_pay(1_000_000)).with_cancel().migration(), 500, limit: 500)
   check("menu with cancel", flattened(menu(4, 15)).with_cancel().migration(), 3_616)
   check("menu with veto", flattened(menu(4, 15)).with_veto().migration(), 50_625)
 }

@@ -1,4 +1,4 @@
-// Large revisions that drop events, for the tests and for test/full_size.stet.
+// Large machines and revisions, for scale.tests and test/full_size.stet.
 import migrate { Machine, Rule, Transition, TranslatedMigration }
 import random
 
@@ -21,6 +21,25 @@ pub fn flattened(take before: List<Transition>) -> Revision {
     after: kept.map(event => Transition("open", event, "done")),
     rules: dropped.map(event => Rule(event, [])),
   }
+}
+
+pub fn chain(length: Size) -> List<Transition> {
+  List.filled_by(length, i => Transition("s{i}", "tick", "s{i + 1}"))
+}
+
+pub fn chain_then_pay(length: Size) -> List<Transition> {
+  chain(length) + [Transition("s{length}", "pay", "done")]
+}
+
+// Events that a state allows without moving on.
+pub fn notes(state: Str, count: Size) -> List<Transition> {
+  List.filled_by(count, i => Transition(state, "note{i}", state))
+}
+
+// A chain that goes back to its start, with this many notes in each state.
+pub fn ring(length: Size, note_count: Size = 0) -> Machine {
+  extra = List.filled_by(length, i => notes("s{i}", note_count)).flatten()
+  Machine("s0", extra + chain(length - 1) + [Transition("s{length - 1}", "tick", "s0")])
 }
 
 // Each choice leads to a screen below, or on the last level has an event of its own.
@@ -69,11 +88,6 @@ pub fn checklist(items: Size) -> List<Transition> {
   }
 
   transitions + [Transition("s{(1 << items) - 1}", "submit", "done")]
-}
-
-pub fn skips(count: Size) -> List<Transition> {
-  List.filled_by(count, i => Transition("s{i}", "skip", "s{i + 1}"))
-    + [Transition("s{count}", "pay", "done")]
 }
 
 // Each page has an event of its own, and leads to the next.
