@@ -1,6 +1,6 @@
 // Tests the search for gains from the inside. The public calls are tested in tests/.
-import ./tests/drawn { Arrow, Drawing, DrawnRule, Letter, build, event_names }
-import ./tests/samples { events, machine_of, rules_of }
+import ./tests/support/drawn { Arrow, Drawing, DrawnRule, Letter, build, event_names }
+import ./tests/support/samples { events, machine_of, rules_of }
 
 // Whether the old machine could begin the run from its start.
 fn begins(old_machine: Str, rules: Str, run: Str) -> Bool {

@@ -1,5 +1,5 @@
-import ./tests/drawn { Arrow, Drawing, Letter, build, event_names }
-import ./tests/samples { events, machine_of }
+import ./tests/support/drawn { Arrow, Drawing, Letter, build, event_names }
+import ./tests/support/samples { events, machine_of }
 
 fn origin_names(machine: Machine, run: Str, state: Str) -> List<Text> {
   origins_of(machine, events(run), machine.ids[state]).map(id => machine.names[id]).sorted()

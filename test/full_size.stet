@@ -1,6 +1,6 @@
 // Compares the largest revisions that drop events, in a built program.
 import migrate { TranslatedMigration }
-import ../tests/large { chain_then_pay, checklist, counters, flattened, menu }
+import ../tests/support/large { chain_then_pay, checklist, counters, flattened, menu }
 
 // Each takes at most a few seconds. This leaves room for a slow machine.
 const time_limit = 45s

@@ -3,11 +3,11 @@ import migrate {
   BadRule, Difference, ImpossibleRecord, Migration, RecentPlacement, Transition,
   TranslatedMigration, UnknownState, Version,
 }
-import ./drawn {
+import ./support/drawn {
   Arrow, BusyRevision, Drawing, DrawnRevision, DrawnRule, Letter, Naming, build, event_names,
   state_names,
 }
-import ./model { Blueprint, Model, Run }
+import ./support/model { Blueprint, Model, Run }
 
 fn check_differences(migration: Migration, allowed_by: Version, expected: [Difference]) {
   expect migration.differences(allowed_by) == expected

@@ -1,5 +1,6 @@
+// Which lists of transitions make a machine. machine.tests has the examples.
 import migrate { Ambiguous, DeadEndStart }
-import ./drawn { Drawing, build, event_names, state_names }
+import ./support/drawn { Drawing, build, event_names, state_names }
 
 test "any list of transitions is followed, or blamed on its first contradiction or its start" (
   drawing: Drawing,

@@ -1,5 +1,6 @@
+// Placing a case by its whole history, without rules. translating.tests does it with them.
 import migrate { BadCase, Refusal }
-import ./samples { approvals, events }
+import ./support/samples { approvals, events }
 
 test "cases in one old state are placed by their own histories" {
   migration = approvals()

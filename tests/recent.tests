@@ -1,5 +1,6 @@
+// Placing a case by its recent events, with and without rules.
 import migrate { ImpossibleRecord, Machine, Migration, TranslatedMigration, UnknownState }
-import ./samples { approvals, events, machine_of, rules_of }
+import ./support/samples { approvals, events, machine_of, rules_of }
 
 fn reviews() -> Machine {
   machine_of(

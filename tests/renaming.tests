@@ -1,7 +1,7 @@
-// proved.stet proves this for whatever meets its own definition of a renaming. These are made
-// without that definition, and are put through the calls that a user makes.
+// proved_renaming.stet proves this for whatever meets its own definition of a renaming. These are
+// made without that definition, and are put through the calls that a user makes.
 import migrate { Migration, Rule, TranslatedMigration, Version }
-import ./drawn { Arrow, Drawing, Letter, Naming, Slot, build, event_names }
+import ./support/drawn { Arrow, Drawing, Letter, Naming, Slot, build, event_names }
 
 fn reachable_in(drawing: Drawing) -> Set<Slot> {
   var reachable = Set.of([drawing.start])

@@ -1,5 +1,6 @@
+// Which lists of rules are accepted, and how a bad one is blamed.
 import migrate { BadRule, Rule, RuleProblem, TranslatedMigration }
-import ./samples { machine_of, purchases, rules_of, with_legal }
+import ./support/samples { machine_of, purchases, rules_of, with_legal }
 
 // Returns the index of the rule that's refused and why, or none if the list is accepted.
 fn blame(text: Str) -> (Size, RuleProblem)? {

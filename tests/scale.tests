@@ -1,6 +1,6 @@
 // Sizes that generated tests don't reach.
 import migrate { Machine, Migration, Rule, Transition, TranslatedMigration, Version }
-import ./large {
+import ./support/large {
   Revision, chain, chain_then_pay, checklist, counters, flattened, joined, menu, notes, pages, ring,
 }
 

@@ -1,5 +1,6 @@
+// Translating a whole history by rules, and placing a case by that.
 import migrate { ImpossibleRecord, Refusal, TranslatedMigration, TranslatedRefusal }
-import ./samples {
+import ./support/samples {
   dropped_triage, events, inserted_legal, machine_of, renamed_submit, rules_of, swapped,
 }
 
