@@ -8,11 +8,10 @@
 // 1. All of a run but its last event is its *lead-in*. That's empty, or goes partway through what
 //    one of the old state's events stands for, as "sign" does. lead_ins.stet lists them, and leaves
 //    out those after which the old state's own events account for all that the new machine allows.
-// 2. A lead-in takes the new machine to a state, whose events are its *exits*: "pay" and "veto".
-//    The
-//    *question* is which of them are *expected*, which means that some future's translation has the
-//    exit just after the lead-in, as it has "pay". Any other exit is a *departure*, and the lead-in
-//    and a departure make a gain. departures.stet answers the question.
+// 2. A lead-in takes the new machine to a state. The events that it allows there are its *exits*,
+//    here "pay" and "veto". The *question* is which of them are *expected*, which means that some
+//    future's translation has the exit just after the lead-in, as it has "pay". Any other exit is
+//    called a *departure*, and makes a gain with the lead-in. departures.stet answers the question.
 // 3. That takes a search, since a future may stand for the lead-in by several old events, with any
 //    number of dropped ones among them. Old states that lead to each other by dropped events have
 //    the same futures, so they count as one *group*. A point in the search is a *progress*: a

@@ -119,7 +119,7 @@ fn Comparison.describe(
     step: brief.step,
     old_state: @old_machine.names[visit.old_id],
     new_state: @new_machine.name_of(visit.new_id)
-      else panic("machines part ways only while both are running"),
+      else panic("machines differ only while both are running"),
   }
 }
 

@@ -1,4 +1,4 @@
-// Why an outlook is right about what the old machine could go on to do. Nothing here is built.
+// Why the search is right about what the old machine could go on to do. Nothing here is built.
 
 part of migrate
 

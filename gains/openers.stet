@@ -1,4 +1,4 @@
-// Indexes the old machine's transitions by what they stand for.
+// Indexes the old machine's transitions by what they stand for, for the search in gains.stet.
 //
 // A *skip* is a transition that stands for nothing. States that all lead to each other by skips can
 // go on to do the same things, so they make one *group*, which is known by one of them, its leader.
