@@ -1,9 +1,25 @@
 # migrate
-A Stet package for revising a state machine while cases are partway through it. It compares the old
-and new versions by behavior, ignoring state names, and tells you what changed, which old states can
-move as they are, and where each case continues.
+This Stet package helps you revise a state machine, such as an approval process, while cases are partway
+through it. It compares the old and new versions by behavior, ignoring state names. Then it tells you what
+changed, which old states can move as they are, and where each case continues.
 
-Add it with `stet add PATH/TO/THIS/FOLDER flows/migrate`, and then:
+## Which calls to use
+First choose a kind of migration.
+- Use a `Migration` if each event means the same in both versions.
+- Use a [`TranslatedMigration`](#when-events-change-too) if the revision renames or merges events, leaves
+  out a stage or inserts one. You give it rules that say what the old events stand for.
+
+Read its `differences` to see what the revision changes. Then ask `mapping` about each old state, since many
+states can move all of their cases at once. Where the answer depends on history, place each case.
+- Use `place` if you're sure that you have the case's whole history.
+- Use [`place_by_recent`](#when-early-history-has-been-archived) if its early events may be missing. **Don't
+  try `place` first,** because it can accept a trimmed history and put the case in the wrong state.
+
+To see a whole program print a migration report, run `stet run demo/main.stet` in this folder.
+
+## An example
+In your own project, add the package with `stet add PATH/TO/THIS/FOLDER flows/migrate`. Save this as
+example.stet, and run it with `stet test example.stet`.
 
 ```stet
 import flows/migrate { Machine, Migration, Transition }
@@ -42,7 +58,6 @@ test "large claims now go to a director" {
   expect migration.place_by_recent(["withdraw"], old_state: "withdrawn") == :cannot_move
 }
 ```
-[demo/main.stet](demo/main.stet) is a whole program that prints a migration report.
 
 ## Calls
 A machine *allows* a sequence of events if it has a transition for each in turn, from its start, and
@@ -53,7 +68,7 @@ otherwise *refuses* it. A case's *history* is all of its events so far. Names ar
 | `Machine(start, transitions)` | Builds a machine, which has `start()`, `states()`, `next(state, event)` and `replay(history)`. It fails with `Ambiguous`, which has the `state` and `event`, if one event leads from one state to two. Otherwise it fails with `DeadEndStart`, which has the start's `name`, if there are transitions and none leaves the start. |
 | `Migration(old_machine, new_machine)` | Explores the two together. |
 | `has_same_behavior()` | Says whether they allow exactly the same sequences. |
-| `differences(allowed_by, limit)` | Lists sequences that only `:old_machine` or only `:new_machine` allows, shortest first. There's one for each old state, new state and event at which they part ways. The limit is optional. |
+| `differences(allowed_by, limit)` | Lists sequences that only `:old_machine` or only `:new_machine` allows, shortest first. There's one for each old state, new state and event at which they differ. The limit is optional. |
 | `mapping(old_state)` | Says where that state's cases belong, as below. It fails if there's no such state. |
 | `example_history(old_state, new_state)` | Returns a shortest history that leads to both, if any does. With `none` as the new state, it's one that the new machine refuses. |
 | `place(history, old_state)` | Returns `:placed(new_state)`, or `:refused` with the event that the new machine refuses and its index, from 0. It fails if the old machine refuses the history, or if that doesn't lead to `old_state`. The state is optional, but passing it catches a history that ends in the wrong place. |
@@ -87,8 +102,13 @@ that the old machine allows, and that ends with those events in that state.
 | `:undecided(new_states)` | They disagree. It lists just the new states that they lead to, once each, in the mapping's order. | Fetch the archive. More events never add a state to the list. |
 | `:cannot_move` | The new machine refuses them all. | Finish it under the old rules, or move it by hand. |
 
-**An undecided case may turn out not to move at all,** even if only one state is listed. That happens
+**An undecided case may turn out not to move at all,** whether one state is listed or several. That happens
 when the new machine refuses some of those histories.
+
+**A case that's placed by recent events has no translation to store.** If the revision
+[changes events](#when-events-change-too), `translate` needs the whole history. If you keep the old events
+instead, the next revision may reject them as an impossible record. So either fetch the archive and translate
+all of it, or give the moved case an empty list of recent events.
 
 If you know that you have a whole history, use `place`. This call can't tell that nothing came before the
 events, so in a process that can return to its start, it may stay undecided.
@@ -173,55 +193,39 @@ begin the translation of anything that the old machine could go on to do. It's o
 partway through the translation of an event that the old state allows, and then departs by one event.
 
 ## Cost
-Time and memory grow with the pairs of an old and a new state that some history leads to. For a
-revision, that's usually about the number of states. At worst it's the product of the two counts.
-Each pair takes a step for every event that its old state allows, and keeps a copy of one event's name.
-Exploring 100,000 renamed states with 10 events each took 0.2 s, and two unrelated machines of 1,000
-such states took 1.3 s, for a million pairs. Placing 100,000 cases of 100 events took 0.6 s.
+Most revisions are cheap. With 100,000 states of 10 events each, building a migration, comparing its machines
+and placing 100,000 cases by their whole histories each take about a second or less. These are the things that
+can make yours slow.
 
-Each pair can differ on every event, and each difference holds its whole sequence, so give a `limit` if
-the machines are large and far apart. The search stops there. `has_same_behavior` looks for one loss and
-then for one gain, and stops at the first that it finds.
+**Building a migration can reach the product of the two state counts.** Its time and memory grow with the
+pairs of an old and a new state that some history leads to. That's usually about the number of states, but an
+ordinary revision can reach the product. Making an event reset a count of 10,000 took 6.6 GB to explore.
 
-With a rule for each of the 10 events, exploring the 100,000 renamed states took 0.6 s, and finding that
-they have the same behavior 0.3 s. Placing or translating the 100,000 cases took 0.7 s.
+**The list of differences can be huge.** Each pair can differ on every event, and each difference holds its
+whole history, so give a `limit` if the machines are large and far apart. The search stops there.
+`has_same_behavior` looks for one loss and then for one gain, and stops at the first that it finds.
 
-To find gains, it looks past dropped events. States that lead to each other by those count as one *group*,
-and a call shares what it learns about each group. These times leave out building the migration, which took
-up to about 1 s, and the memory is the whole program's. With a million states, shuffling the transitions made
-it up to three times as slow.
+**Even a short record is slow to place if many states could have left it.** A batch of 5,000 such cases among
+10,000 states takes `place_by_recent` a minute or two, so ask `mapping` first. Given any events, it also makes
+a pass over the old machine for each case, which takes about 40 ms among 100,000 states. A very long record
+may have come from almost any state, so 100,000 events among 1,000 states took 35 s.
 
-| What's dropped | Call | Time | Memory |
-|-|-|-|-|
-| A menu of 3,616 screens, over 50,625 events | `has_same_behavior`, or all gains with one event added | 0.02 s | 35 MB |
-| A checklist of 13 items, with one event added | All 8,192 gains | 0.01 s | 30 MB |
-| A chain of a million steps | `has_same_behavior`, or 500 gains with one event added | 0.6 s | 0.8 GB |
-| Two counters, with a million states | `has_same_behavior` | 1.5 s | 1 GB |
-
-**Three shapes are still slow to search for gains.** Losses, mappings and placing don't pay for them.
-- **Dropped events that branch and rejoin with no way back, where each state leads to its own mix of very
-  many kept events.** Time and memory can grow with the dropped transitions times those events. With two
-  dropped counters and an event of its own in every state, 5,000 gains took 0.9 s and 0.4 GB at 300 by 300,
-  and 6 s and 2.8 GB at 600 by 600. A limit, or `has_same_behavior`, avoids that only if it can stop within
-  the first two such states, as it can there.
-- **Many rules for several events, used at both ends of a long stretch of dropped events with no way back,**
-  if the new machine allows something else partway through each. Using them in other parts of the machine
-  can do the same. Each rule then takes its own pass over the stretch. With 500 rules and 100,000 steps,
-  500 gains took 4 s and 100 MB. If several states before the stretch have those events, memory grows with
-  that product too: with two such states and 250 rules, it took 12 s and 3.3 GB.
-- **Very long rules, or many that start alike in one group,** again if the new machine allows something else
-  partway through. Time grows with the square of either number. In the menu, with each event standing for
-  "begin", itself and "sign", and a veto allowed before signing, all 50,625 gains took 2 minutes and 60 MB,
-  and the first 500 took 1 s. A long rule takes memory by its square as well, even with no gain: one of
-  3,000 events took up to 1 s and 0.8 GB.
-
-Nothing is prepared for `place_by_recent`, so the other calls don't pay for it. If it's given any events, it
-makes one pass over the old machine's transitions. Then each event takes a step for each old state and pair
-that the case could have been in just then, and for each transition into those states. With 10 events in
-each state, a case with 5 recent events took about 8 µs among 100 renamed states, 40 µs among 1,000 and
-40 ms among 100,000. With 100 recent events, it took 0.8 ms, 1.3 ms and 50 ms. Among the million pairs, 5
-events took 3 ms and 100 took 70 ms. A very long record may have come from almost any state, so 100,000
-events among 1,000 states took 35 s.
+**Three shapes are slow to search for gains.** Losses, mappings and placing don't pay for them. Other ways of
+dropping events are cheap, and take a few seconds and about 1 GB even with a million states.
+- **Dropped events branch and rejoin with no way back, and each state leads to its own mix of very many kept
+  events.** Time and memory can grow with the dropped transitions times those events. With two dropped counts
+  of 600 and an event of its own in every state, 5,000 gains took 6 s and 2.8 GB. A limit, or
+  `has_same_behavior`, avoids that only if it can stop within the first two such states.
+- **Many rules for several events are used at both ends of a long stretch of dropped events with no way
+  back,** and the new machine allows something else partway through each. Using them in other parts of the
+  machine can do the same. With 500 rules and a stretch of 100,000 events, 500 gains took 4 s and 100 MB. If
+  several states before the stretch have those events, memory grows with that product too. With two such
+  states and 250 rules, it took 12 s and 3.3 GB.
+- **Rules are very long, or very many start alike,** and the new machine allows something else partway
+  through. Time grows with the square of a rule's length, or of how many start alike among states that lead to
+  each other by dropped events. With 50,625 of those, all the gains took 2 minutes and 60 MB, and the first
+  500 took 1 s. A long rule takes memory by its square as well, even with no gain. One of 3,000 events took
+  up to 1 s and 0.8 GB.
 
 ## What's proved
 These hold for all machines, and histories of any length. They hold with rules too, where the new machine
@@ -269,7 +273,7 @@ about how long a call takes.
 **Differences, losses and gains**
 - Each one listed is real, and shorter histories come first. Without rules, the first is a shortest
   sequence that only that machine allows.
-- Each step at which the machines part ways is listed once for each pair of states, by a shortest history.
+- Each step that only one machine allows is listed once for each pair of states, by a shortest history.
 - With no `limit`, none is left out. A limit leaves some out only once the list is full, and never one with
   a shorter history than one that's listed.
 - `has_same_behavior` is true exactly when there are none. Without rules, that's when the machines allow
@@ -288,13 +292,13 @@ put a case in the wrong state, if what's left is possible too. That includes a t
 to `place`. If a history may have been trimmed, use `place_by_recent`.
 
 ## What's only tested
-- Which of several equally short sequences is chosen, and the order of equally near differences and
-  outcomes. [NOTES.md](NOTES.md) has the rule.
-- That a pair's shorter steps come before its longer ones, and which differences a limit keeps when their
+- The order of the transitions decides among equally short sequences, and among equally near differences
+  and outcomes, as [NOTES.md](NOTES.md) says.
+- A pair's shorter steps come before its longer ones, and a limit keeps the first of the differences whose
   histories are equally long.
-- That an undecided case's new states are in the mapping's order.
-- The wording of messages, and the demo's report.
-- That large machines stay cheap, and that a limit saves the work of finding the rest. These
+- An undecided case's new states are in the mapping's order.
+- Messages and the demo's report are worded as intended.
+- Large machines stay cheap, and a limit saves the work of finding the rest. These
   tests only catch a gross slowdown. The times under Cost were measured by hand.
 
 Besides examples, the tests compare the package's answers and failures with a slow model, on generated
@@ -307,3 +311,18 @@ The model has rules too: good and bad ones, general or for a state, that stand f
 It finds gains by trying every run of up to four new events against their definition. In one test, half of
 the events are dropped.
 It places a case by recent events by replaying them after each history that it has, with and without rules.
+
+## Changing the package
+- [migrate.stet](migrate.stet) is what a program imports. It has `Migration`, translated.stet has
+  `TranslatedMigration`, and comparison.stet has what they share.
+- machine.stet and rules.stet check the inputs, and exploration.stet finds the pairs of states that
+  histories lead to.
+- differences/ lists the losses and gains. [gains.stet](gains.stet) tells the search for gains from start to
+  end, and its stages are in gains/.
+- recent.stet places a case by its recent events, which origins.stet traces backward.
+- Each call's claims are at its top. The laws that take several calls are in the files whose names begin with
+  "proved".
+- tests/ tests the public calls, and tests/support/ has its sample machines, its generators and the slow model.
+  A .tests file beside a source file tests that code from the inside.
+
+To check a change, run `stet prove --thorough` and then `stet test --thorough --scripts`.
