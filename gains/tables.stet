@@ -60,8 +60,8 @@ fn Comparison.fill(self, edit table: Table, start: Progress, question: Question)
   spec unsorted = outlooks
 
   // An answer is made from those of its nexts, which have done more of the lead-in, or as much at a
-  // lower rank. Sorting is stable, so these two put each after its nexts. One `sort_by` on both
-  // keys would too, but is slower.
+  // lower rank. So the order has two keys. `sort_by_int` takes just one, but it's stable, so it
+  // sorts by the lesser key first and the main one last.
   outlooks.sort_by_int(outlook => @openers.rank(outlook.from.leader))
   outlooks.sort_by_int(outlook => -outlook.from.done)
   spec sorted = outlooks
