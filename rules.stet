@@ -52,7 +52,7 @@ pub inline fn Meaning.size(self) -> Size {
 }
 
 pub inline fn Meaning.event_at(self, at: Size) -> Str {
-  proved require at < @size()
+  require at < @size()
 
   claim result == @events()[at]
 
@@ -63,7 +63,7 @@ pub inline fn Meaning.event_at(self, at: Size) -> Str {
 }
 
 pub inline fn Meaning.events_before(self, at: Size) -> [Text] {
-  proved require at < @size()
+  require at < @size()
 
   claim result == @events()[..at]
 
