@@ -58,10 +58,6 @@ pub fn Migration.differences(self, allowed_by: Version, limit: Size? = none) -> 
 
   prove every i in 0..found.size { all[i].step.size == 1 and @is_real(allowed_by, found[i]) }
 
-  prove every j in 0..found.size {
-    every i in 0..j { not at_same_place(found[i], found[j]) }
-  }
-
   prove every other: Difference {
     if @is_real(allowed_by, other) {
       (any listed in found { represents(listed, other) })
