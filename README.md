@@ -210,8 +210,8 @@ whole history, so give a `limit` if the machines are large and far apart. The se
 a pass over the old machine for each case, which takes about 40 ms among 100,000 states. A very long record
 may have come from almost any state, so 100,000 events among 1,000 states took 35 s.
 
-**Three shapes are slow to search for gains.** Losses, mappings and placing don't pay for them. Other ways of
-dropping events are cheap, and take a few seconds and about 1 GB even with a million states.
+**Three shapes are slow to search for gains.** Losses, mappings and placing don't pay for them. Dropping a menu, a
+checklist or a long chain is otherwise cheap, and takes a few seconds and about 1 GB with a million states.
 - **Dropped events branch and rejoin with no way back, and each state leads to its own mix of very many kept
   events.** Time and memory can grow with the dropped transitions times those events. With two dropped counts
   of 600 and an event of its own in every state, 5,000 gains took 6 s and 2.8 GB. A limit, or
